@@ -1,0 +1,63 @@
+// The one move of the game, and what it takes to win. Everything else is judged by this module.
+
+// A village is known by its position in a list of sacks, where a shortage is a negative number.
+pub type Village = Size
+
+// A road runs both ways.
+pub data Road { from: Village, to: Village }
+
+// Says that every road ends at one of the first `village_count` villages.
+pub spec fn fits(roads: [Road], village_count: Int) -> Bool {
+  every road in roads { road.from < village_count and road.to < village_count }
+}
+
+// What `village` gains along one road when `giver` gives. A loss is negative.
+pub spec fn gain_along(road: Road, giver: Int, village: Int) -> Int {
+  received =
+    Int(road.from == giver and road.to == village) + Int(road.to == giver and road.from == village)
+  sent = if village == giver { Int(road.from == giver) + Int(road.to == giver) } else { 0 }
+  received - sent
+}
+
+// What `village` gains in all when `giver` gives.
+pub spec fn gain(roads: [Road], giver: Int, village: Int) -> Int {
+  roads.sum(road => gain_along(road, giver, village))
+}
+
+// Sends one sack down each of the giver's roads, whether or not it can spare them.
+pub fn give(roads: [Road], edit sacks: List<Int>, giver: Village) {
+  proved require fits(roads, sacks.size)
+  claim sacks.size == (old sacks).size
+  claim every village in 0..sacks.size {
+    sacks[village] == (old sacks)[village] + gain(roads, giver, village)
+  }
+
+  // No grain appears or vanishes, and nobody but the giver loses any.
+  claim sacks.sum() == (old sacks).sum()
+  claim every village in 0..sacks.size {
+    village == giver or sacks[village] >= (old sacks)[village]
+  }
+
+  for at, road in roads {
+    invariant sacks.size == (old sacks).size and sacks.sum() == (old sacks).sum()
+    invariant every village in 0..sacks.size {
+      sacks[village] == (old sacks)[village] + gain(roads[..at], giver, village)
+    }
+
+    if road.other_end(giver) is some(neighbor) {
+      sacks[giver] -= 1
+      sacks[neighbor] += 1
+    }
+  }
+}
+
+// Returns where the road leads from this village, or none if it doesn't start there.
+pub fn Road.other_end(self, village: Village) -> Village? {
+  if village == @from { @to } else if village == @to { @from } else { none }
+}
+
+pub fn is_solved(sacks: [Int]) -> Bool {
+  claim result == every held in sacks { held >= 0 }
+
+  not sacks.any(held => held < 0)
+}
