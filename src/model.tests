@@ -1,0 +1,36 @@
+// A slow, plain version of the game, written from the spec's words. It calls none of the program.
+import ./rules { Road }
+
+pub fn after_giving(roads: [Road], sacks: [Int], giver: Size) -> List<Int> {
+  var after = copy sacks
+  for road in roads {
+    for (here, there) in [(road.from, road.to), (road.to, road.from)] {
+      if here != giver { continue }
+      after[here] -= 1
+      after[there] += 1
+    }
+  }
+
+  after
+}
+
+pub fn nobody_is_short(sacks: [Int]) -> Bool { sacks.all(held => held >= 0) }
+
+// Tries every sequence of moves, the shortest first.
+pub fn fewest_moves(roads: [Road], sacks: [Int], max_moves: Size) -> Size? {
+  var reached = Set<List<Int>>()
+  reached.add(copy sacks)
+  for moves in 0..=max_moves {
+    if reached.any(position => nobody_is_short(position)) { return moves }
+    if moves == max_moves { break }
+
+    var next = Set<List<Int>>()
+    for position in reached {
+      for giver in 0..sacks.size { next.add(after_giving(roads, position, giver)) }
+    }
+
+    reached = next
+  }
+
+  none
+}
