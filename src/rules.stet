@@ -24,6 +24,27 @@ pub spec fn gain(roads: [Road], giver: Int, village: Int) -> Int {
   roads.sum(road => gain_along(road, giver, village))
 }
 
+// What `village` holds once each village in `moves` has given.
+pub spec fn holding_after(roads: [Road], sacks: [Int], moves: [Int], village: Int) -> Int {
+  (sacks.get(village) else 0) + moves.sum(giver => gain(roads, giver, village))
+}
+
+// Says that these moves can be made, and leave nobody short.
+pub spec fn solves(roads: [Road], sacks: [Int], moves: [Int]) -> Bool {
+  every giver in moves { 0 <= giver < sacks.size }
+    and every village in 0..sacks.size { holding_after(roads, sacks, moves, village) >= 0 }
+}
+
+// Any sequence of moves, however long, for a claim to range over.
+pub spec data Play { moves: List<Int> }
+
+// Says that no solution has fewer moves than this.
+pub spec fn needs_at_least(roads: [Road], sacks: [Int], move_count: Int) -> Bool {
+  every play: Play {
+    if solves(roads, sacks, play.moves) { play.moves.size >= move_count }
+  }
+}
+
 // Sends one sack down each of the giver's roads, whether or not it can spare them.
 pub fn give(roads: [Road], edit sacks: List<Int>, giver: Village) {
   proved require fits(roads, sacks.size)

@@ -7,7 +7,7 @@ fn roads_of(pairs: [(Village, Village)]) -> List<Road> {
   pairs.map(((from, to)) => Road { from, to })
 }
 
-fn solves(roads: [Road], take sacks: List<Int>, moves: [Village]) -> Bool {
+fn ends_solved(roads: [Road], take sacks: List<Int>, moves: [Village]) -> Bool {
   for giver in moves { sacks = model.after_giving(roads, sacks, giver) }
   model.nobody_is_short(sacks)
 }
@@ -45,5 +45,5 @@ test "it agrees with trying every sequence of moves" (
   sacks = List.filled_by(5, village => Int(stocks[village]))
   found = shortest_solution(roads, sacks, 5)
   expect found?.size == model.fewest_moves(roads, sacks, 5)
-  if found is some(moves) { expect solves(roads, sacks, moves) }
+  if found is some(moves) { expect ends_solved(roads, sacks, moves) }
 }
