@@ -72,6 +72,27 @@ pub fn give(roads: [Road], edit sacks: List<Int>, giver: Village) {
   }
 }
 
+// The reverse of `give`. It isn't a move, but it undoes one.
+pub fn take_back(roads: [Road], edit sacks: List<Int>, giver: Village) {
+  proved require fits(roads, sacks.size)
+  claim sacks.size == (old sacks).size
+  claim every village in 0..sacks.size {
+    sacks[village] == (old sacks)[village] - gain(roads, giver, village)
+  }
+
+  for at, road in roads {
+    invariant sacks.size == (old sacks).size
+    invariant every village in 0..sacks.size {
+      sacks[village] == (old sacks)[village] - gain(roads[..at], giver, village)
+    }
+
+    if road.other_end(giver) is some(neighbor) {
+      sacks[neighbor] -= 1
+      sacks[giver] += 1
+    }
+  }
+}
+
 // Returns where the road leads from this village, or none if it doesn't start there.
 pub fn Road.other_end(self, village: Village) -> Village? {
   if village == @from { @to } else if village == @to { @from } else { none }

@@ -1,17 +1,18 @@
 // What the screen shows, and what each key does.
 import extra/term_ui as ui
 import ./app { App }
-import ./rules
 
 // This runs again after every key, so it changes the state only inside a handler.
 pub fn show(edit app: App) {
-  for village in 0..app.sacks.size {
+  for village in 0..app.game.sacks.size {
     letter = Char(u8('a' + village))
-    ui.label("{letter}: {app.sacks[village]}")
+    ui.label("{letter}: {app.game.sacks[village]}")
     if ui.is_pressed(:char(letter)) { app.give(village) }
   }
 
-  if rules.is_solved(app.sacks) { ui.label("Nobody is short!") }
+  ui.label("Moves {app.game.moves.size}   Par {app.game.puzzle.par}")
+  if app.game.is_solved() { ui.label("Nobody is short!") }
+  if ui.is_pressed(:char('u'), help: "undo") { app.undo() }
   if ui.is_pressed(:char('q'), help: "quit") { ui.quit() }
   ui.key_help()
 }

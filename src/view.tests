@@ -14,3 +14,12 @@ test "the puzzle is solved when nobody is short" {
   expect not screen_after("ab").contains("Nobody is short")
   expect screen_after("aab").contains("Nobody is short")
 }
+
+test "moves are counted against par, and u takes one back" {
+  expect screen_after("ab").contains("Moves 2   Par 3")
+  expect screen_after("abu") == screen_after("a")
+}
+
+test "a solved map ignores the villages' keys" {
+  expect screen_after("aabc") == screen_after("aab")
+}
