@@ -1,8 +1,10 @@
 // The state of the program. This module knows nothing about the screen.
-import ./game { Game, Puzzle }
+import ./game { Game, Hint, Puzzle }
 import ./rules { Road, Village }
 
-pub type App { pub readonly game: Game }
+pub type App { pub readonly game: Game, pub readonly hint: Hint? = none }
+  // A hint never outlasts the position that it was worked out for.
+  claim if @hint is some(shown) { @game.hint() == shown }
 
 // For now there's one map: three villages in a row.
 pub fn App.new() -> App {
@@ -12,7 +14,14 @@ pub fn App.new() -> App {
 
 // A solved map stays solved, so that a stray key can't spoil it.
 pub fn App.give(edit self, giver: Village) {
-  if not @game.is_solved() { @game.give(giver) }
+  if @game.is_solved() { return }
+  @hint = none
+  @game.give(giver)
 }
 
-pub fn App.undo(edit self) { @game.undo() }
+pub fn App.undo(edit self) {
+  @hint = none
+  @game.undo()
+}
+
+pub fn App.ask_for_hint(edit self) { @hint = @game.hint() }

@@ -1,6 +1,8 @@
 // A puzzle with its par, and one attempt at it.
-import ./rules { Road, Village, fits, holding_after, needs_at_least, solves }
+import ./rules { Play, Road, Village, fits, holding_after, needs_at_least, solves }
 import ./solver
+
+part proofs/game
 
 // A starting position. There's no way to make one that's unsolvable, or has the wrong par.
 pub type Puzzle {
@@ -49,7 +51,7 @@ pub fn Game.is_solved(self) -> Bool {
   claim if result { @moves.size >= @puzzle.par }
 
   prove if rules.is_solved(@sacks) {
-    solves(@puzzle.roads, @puzzle.sacks, rules.Play { moves: @moves }.moves)
+    solves(@puzzle.roads, @puzzle.sacks, Play { moves: @moves }.moves)
   }
 
   rules.is_solved(@sacks)
@@ -69,6 +71,55 @@ pub fn Game.undo(edit self) {
 
   giver = @moves.pop() else return
   rules.take_back(@puzzle.roads, edit @sacks, giver)
+}
+
+// The next move of a shortest solution, and that solution's length, this move included.
+pub data Hint { giver: Village, moves_left: Size }
+
+// Works out a hint from the present position. Returns none if the puzzle is solved.
+pub fn Game.hint(self) -> Hint? {
+  claim terminates
+  claim (result is none) == @is_solved()
+  claim if result is some(hint) {
+    hint.giver < @sacks.size
+      and hint.moves_left > 0
+      and needs_at_least(@puzzle.roads, @sacks, hint.moves_left)
+      and any rest: Play {
+        rest.moves.size == hint.moves_left - 1
+          and solves(@puzzle.roads, @sacks, [hint.giver] + rest.moves)
+      }
+  }
+
+  // A move is canceled out if every other village gives, so no mess is further than this from a
+  // solution.
+  max_moves = @puzzle.par + @moves.size * (@sacks.size - 1)
+  proof is_still_solvable(self)
+  moves = try solver.shortest_solution(@puzzle.roads, @sacks, max_moves)
+
+  // Any order would do, but the richest giver is the one that looks sensible.
+  first = try moves.find_max_by(giver => @sacks[giver])
+  proof any_move_can_be_first(@puzzle.roads, @sacks, moves, first)
+  Hint { giver: moves[first], moves_left: moves.size }
+}
+
+// From any position, following hints solves the puzzle, in just as many moves as the first one
+// said.
+pub fn hints_finish_the_puzzle(start: Game) -> Bool {
+  claim terminates
+  claim result
+
+  var game = copy start
+  var hint = game.hint() else return game.is_solved()
+  total = game.moves.size + hint.moves_left
+  loop {
+    invariant game.hint() == hint and game.moves.size + hint.moves_left == total
+    decreases hint.moves_left
+
+    spec before = game
+    game.give(hint.giver)
+    proof one_step_closer(before, game, hint)
+    hint = game.hint() else return game.is_solved() and game.moves.size == total
+  }
 }
 
 // Undo puts everything back exactly as it was.

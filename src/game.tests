@@ -21,3 +21,23 @@ test "undo takes back one move at a time, even the winning one" {
   for _ in 0..5 { game.undo() }
   expect game == new_game([1, 0, -1])
 }
+
+test "a hint comes from the present position, and not from the first solution" {
+  var game = new_game([2, 0, -1])
+  expect game.hint() == Hint { giver: 0, moves_left: 3 }
+  game.give(1)
+  game.give(1)
+  expect game.sacks == [4, -4, 1] and game.hint() == Hint { giver: 0, moves_left: 4 }
+}
+
+test "a solved puzzle has no hint" {
+  var game = new_game([1, -1, 0])
+  game.give(0)
+  expect game.hint() is none
+}
+
+test "hints recover from the longest way back, where the last move took all the others to cancel" {
+  var game = new_game([1, -1, 0])
+  for _ in 0..50 { game.give(1) }
+  expect game.hint()?.moves_left == 101 and hints_finish_the_puzzle(game)
+}

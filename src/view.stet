@@ -12,6 +12,8 @@ pub fn show(edit app: App) {
 
   ui.label("Moves {app.game.moves.size}   Par {app.game.puzzle.par}")
   if app.game.is_solved() { ui.label("Nobody is short!") }
+  if app.hint is some(hint) { ui.label("Hint: let {Char(u8('A' + hint.giver))} give.") }
+  if ui.is_pressed(:char('?'), help: "hint") { app.ask_for_hint() }
   if ui.is_pressed(:char('u'), help: "undo") { app.undo() }
   if ui.is_pressed(:char('q'), help: "quit") { ui.quit() }
   ui.key_help()

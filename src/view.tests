@@ -23,3 +23,8 @@ test "moves are counted against par, and u takes one back" {
 test "a solved map ignores the villages' keys" {
   expect screen_after("aabc") == screen_after("aab")
 }
+
+test "a hint shows until the position changes" {
+  expect screen_after("?").contains("Hint: let A give.")
+  expect not screen_after("?a").contains("Hint:") and not screen_after("a?u").contains("Hint:")
+}
