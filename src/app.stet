@@ -1,15 +1,24 @@
 // The state of the program. This module knows nothing about the screen.
-import ./game { Game, Hint, Puzzle }
-import ./rules { Road, Village }
+import ./atlas { Layout }
+import ./game { Game, Hint }
+import ./levels { Level }
+import ./rules { Village }
 
-pub type App { pub readonly game: Game, pub readonly hint: Hint? = none }
+pub type App {
+  seed: u64,
+  pub readonly level: Level,
+  pub readonly layout: Layout,
+  pub readonly game: Game,
+  pub readonly hint: Hint? = none,
+}
+  claim @layout.roads == @game.puzzle.roads
+
   // A hint never outlasts the position that it was worked out for.
   claim if @hint is some(shown) { @game.hint() == shown }
 
-// For now there's one map: three villages in a row.
-pub fn App.new() -> App {
-  roads = [Road { from: 0, to: 1 }, Road { from: 1, to: 2 }]
-  App { game: Game.new(Puzzle.new(roads, [2, 0, -1], 3) else panic("it takes three moves")) }
+pub fn App.new(seed: u64, level: Level) -> App {
+  dealt = levels.deal(seed, level)
+  App { seed, level, layout: dealt.layout, game: Game.new(dealt.puzzle) }
 }
 
 // A solved map stays solved, so that a stray key can't spoil it.
@@ -25,3 +34,8 @@ pub fn App.undo(edit self) {
 }
 
 pub fn App.ask_for_hint(edit self) { @hint = @game.hint() }
+
+// Deals the next map, once this one is solved.
+pub fn App.advance(edit self) {
+  if @game.is_solved() { self = App.new(@seed, @level + 1) }
+}

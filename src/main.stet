@@ -10,7 +10,15 @@ import ./app { App }
 import ./view
 
 // Clear every shortage on a map where a village can only give to all its neighbors at once.
-data Options is cli.Cli {}
+data Options {
+  level: StartingLevel = 1,  // start at this level
+  seed: u64?,                // deal the same maps as another run with this seed
+}
+
+Options is cli.Cli
+
+// Maps stop getting harder at level 10. This limit just leaves room to keep counting.
+type StartingLevel = Int where 1 <= it <= 1_000_000
 
 // How long the program has to finish after a signal such as SIGTERM.
 const time_to_stop = 5s
@@ -29,8 +37,8 @@ fn run_on_screen(edit app: App) -> ui.Ending {
 }
 
 fn main() -> u8 {
-  _ = cli.read<Options>("grain") catch e { return cli.report(e) }
-  var app = App.new()
+  options = cli.read<Options>("grain") catch e { return cli.report(e) }
+  var app = App.new(options.seed else Random.bytes(8).load_le64(0), options.level)
   ending = run_on_screen(edit app) catch e {
     return io.report(1, "grain: can't use the terminal: {e}")
   }

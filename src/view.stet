@@ -10,10 +10,11 @@ pub fn show(edit app: App) {
     if ui.is_pressed(:char(letter)) { app.give(village) }
   }
 
-  ui.label("Moves {app.game.moves.size}   Par {app.game.puzzle.par}")
+  ui.label("Level {app.level}   Moves {app.game.moves.size}   Par {app.game.puzzle.par}")
   if app.game.is_solved() { ui.label("Nobody is short!") }
   if app.hint is some(hint) { ui.label("Hint: let {Char(u8('A' + hint.giver))} give.") }
   if ui.is_pressed(:char('?'), help: "hint") { app.ask_for_hint() }
+  if ui.is_pressed(:enter, help: "next map") { app.advance() }
   if ui.is_pressed(:char('u'), help: "undo") { app.undo() }
   if ui.is_pressed(:char('q'), help: "quit") { ui.quit() }
   ui.key_help()

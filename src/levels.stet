@@ -1,0 +1,62 @@
+// How the maps get harder, and dealing one.
+import random { Rng }
+import ./atlas { Layout, Shape }
+import ./game { Puzzle }
+import ./rules { Road }
+
+pub type Level = Int where it >= 1
+
+// `spare` is the grain that's left over once every shortage is met.
+data Difficulty { shape: Shape, spare: Size, par: Size }
+
+fn rung(grid: (Size, Size), villages: Size, loops: Size, spare: Size, par: Size) -> Difficulty {
+  Difficulty { shape: Shape { columns: grid.0, rows: grid.1, villages, loops }, spare, par }
+}
+
+// The largest grid fits a terminal of 80 by 24.
+table difficulty(level: Level) -> Difficulty {
+  1    => rung((3, 2), villages: 4, loops: 0, spare: 4, par: 2)
+  2    => rung((3, 2), villages: 5, loops: 1, spare: 4, par: 3)
+  3    => rung((4, 2), villages: 6, loops: 2, spare: 3, par: 4)
+  4    => rung((4, 2), villages: 7, loops: 3, spare: 3, par: 5)
+  5    => rung((4, 3), villages: 8, loops: 3, spare: 2, par: 6)
+  6    => rung((4, 3), villages: 9, loops: 4, spare: 2, par: 7)
+  7    => rung((5, 3), villages: 10, loops: 5, spare: 2, par: 8)
+  8    => rung((5, 3), villages: 11, loops: 6, spare: 1, par: 9)
+  9    => rung((5, 3), villages: 12, loops: 7, spare: 1, par: 10)
+  else => rung((5, 3), villages: 12, loops: 8, spare: 0, par: 12)
+}
+
+// Larger piles and debts make a map look daunting without making it more interesting.
+const max_starting_sacks = 6
+
+pub data Deal { layout: Layout, puzzle: Puzzle }
+
+// The same seed and level always give the same map.
+pub fn deal(seed: u64, level: Level) -> Deal {
+  // The roads that are drawn are the roads that are played on.
+  claim result.layout.roads == result.puzzle.roads
+
+  wanted = difficulty(level)
+  var rng = random.stream(seed, level)
+  loop {
+    layout = atlas.random_layout(wanted.shape, edit rng)
+    sacks = scrambled_sacks(layout.roads, wanted, edit rng)
+    if sacks.any(held => held.abs() > max_starting_sacks) { continue }
+
+    // A scramble often has a shortcut, so only the solver can say what par is.
+    puzzle = Puzzle.new(layout.roads, sacks, wanted.par) else continue
+    if puzzle.par == wanted.par { return Deal { layout, puzzle } }
+  }
+}
+
+// Starts with nobody short, and plays backward.
+fn scrambled_sacks(roads: [Road], wanted: Difficulty, edit rng: Rng) -> List<Int> {
+  require roads.all(road => max(road.from, road.to) < wanted.shape.villages)
+
+  count = wanted.shape.villages
+  var sacks = List.filled(count, 0)
+  for _ in 0..wanted.spare { sacks[rng.below(count)] += 1 }
+  for _ in 0..wanted.par { rules.take_back(roads, edit sacks, rng.below(count)) }
+  sacks
+}

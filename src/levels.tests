@@ -1,0 +1,40 @@
+import ./game { Game }
+import ./model
+
+fn loops_in(puzzle: Puzzle) -> Int { puzzle.roads.size - puzzle.sacks.size + 1 }
+
+test "later maps are no smaller, have no fewer loops and no more to spare, and take longer" {
+  level = each(1..10)
+  (earlier, later) = (deal(7, level).puzzle, deal(7, level + 1).puzzle)
+  expect later.sacks.size >= earlier.sacks.size and loops_in(later) >= loops_in(earlier)
+  expect later.sacks.sum() <= earlier.sacks.sum() and later.par > earlier.par
+}
+
+test "the first map is small and roomy, and the tenth is tangled with nothing to spare" {
+  (first, tenth) = (deal(7, 1).puzzle, deal(7, 10).puzzle)
+  expect (first.sacks.size, loops_in(first), first.sacks.sum()) == (4, 0, 4)
+  expect (tenth.sacks.size, loops_in(tenth), tenth.sacks.sum()) == (12, 8, 0)
+}
+
+test "a seed repeats its maps, and other seeds and levels have others" {
+  expect deal(1, 10) == deal(1, 10)
+  expect deal(1, 10) != deal(2, 10) and deal(1, 10) != deal(1, 11)
+}
+
+test "par is what trying every sequence of moves finds" {
+  puzzle = deal(each(1, 2, 3), each(1..=7)).puzzle
+  expect model.fewest_moves(puzzle.roads, puzzle.sacks, puzzle.par) == puzzle.par
+}
+
+test "hints finish any map after any mess" (seed: u64, level: u8, mess: List<u8>) {
+  var game = Game.new(deal(seed, 1 + level % 11).puzzle)
+  for choice in mess { game.give(choice % game.sacks.size) }
+
+  var sacks = copy game.sacks
+  while game.hint() is some(hint) {
+    sacks = model.after_giving(game.puzzle.roads, sacks, hint.giver)
+    game.give(hint.giver)
+  }
+
+  expect model.nobody_is_short(sacks)
+}
