@@ -1,0 +1,58 @@
+import ./levels
+import ./reader
+
+// Four villages, with a road in each direction.
+fn sample_layout() -> Layout {
+  sites = [(0, 0), (1, 0), (2, 0), (1, 1)].map(((column, row)) => Site { column, row })
+  roads = [(0, 1), (0, 3), (1, 3), (2, 3)].map(((from, to)) => Road { from, to })
+  Layout { columns: 3, rows: 2, sites, roads }
+}
+
+fn drawn(layout: Layout, sacks: [Int], size: (Int, Int)) -> Text? {
+  var frame = Frame.new(size)
+  if draw(edit frame, layout, sacks, none) { frame.text() } else { none }
+}
+
+test "a small map looks like this" {
+  picture = drawn(sample_layout(), [3, -2, 0, -11], (37, 8)) else panic("it didn't fit")
+  plain = picture.replace(falling_line, `\`).replace(rising_line, "/")
+  expect plain.lines().map(line => line.trim_end()) == [
+    "╭ A ──────╮  ╭ B ──────╮  ╭ C ──────╮",
+    "│  has 3  ├──┤ short 2 │  │  has 0  │",
+    "╰─────────╯  ╰────┬────╯  ╰─────────╯",
+    `           \      │      /`,
+    `            \     │     /`,
+    "             ╭ D ─┴────╮",
+    "             │short 11 │",
+    "             ╰─────────╯",
+  ]
+}
+
+test "a map that doesn't fit isn't drawn in part" {
+  expect smallest_size(sample_layout()) == (37, 8)
+  expect drawn(sample_layout(), [0, 0, 0, 0], each((36, 8), (37, 7), (0, 0))) is none
+}
+
+test "a huge number keeps all its digits" {
+  picture = drawn(sample_layout(), [12345, -123, -12345678, 123456], (37, 8)) else panic("no fit")
+  expect reader.read_map(picture).stocks.values()
+    == ["has 12345", "short 123", "-12345678", "123456"]
+}
+
+test "the roads that can be traced on the screen are just the map's" (
+  seed: u64,
+  level: u8,
+  extra_columns: u8,
+  extra_rows: u8,
+) {
+  dealt = levels.deal(seed, 1 + level % 10)
+  (columns, rows) = smallest_size(dealt.layout)
+  size = (columns + extra_columns % 128, rows + extra_rows % 48)
+  seen = reader.read_map(drawn(dealt.layout, dealt.puzzle.sacks, size) else panic("it didn't fit"))
+  roads = dealt.puzzle.roads.map(road => "{letter(road.from)}{letter(road.to)}")
+  expect seen.roads == roads.sorted()
+  expect seen.stocks.size == dealt.puzzle.sacks.size
+  for village, held in dealt.puzzle.sacks {
+    expect seen.stocks[letter(village)] == if held < 0 { "short {-held}" } else { "has {held}" }
+  }
+}
