@@ -1,21 +1,95 @@
 // What the screen shows, and what each key does.
 import extra/term_ui as ui
+import extra/tui { Frame, Style }
 import ./app { App }
+import ./game { Game }
+import ./picture { Spotlight, letter }
+
+const hint_color: tui.Color = :cyan
+const grain_color: tui.Color = :yellow
+
+// The heading, the message, the list of keys, and a blank row on each side of the map.
+const rows_around_map = 5
 
 // This runs again after every key, so it changes the state only inside a handler.
 pub fn show(edit app: App) {
+  heading(app)
+  ui.column(padding: (0, 1), () => ui.canvas((edit frame) => draw_map(edit frame, app)))
+  message(app)
+  ui.key_help()
+  handle_keys(edit app)
+}
+
+fn handle_keys(edit app: App) {
   for village in 0..app.game.sacks.size {
-    letter = Char(u8('a' + village))
-    ui.label("{letter}: {app.game.sacks[village]}")
-    if ui.is_pressed(:char(letter)) { app.give(village) }
+    if is_letter_pressed(letter(village)) { app.give(village) }
   }
 
-  ui.label("Level {app.level}   Moves {app.game.moves.size}   Par {app.game.puzzle.par}")
-  if app.game.is_solved() { ui.label("Nobody is short!") }
-  if app.hint is some(hint) { ui.label("Hint: let {Char(u8('A' + hint.giver))} give.") }
-  if ui.is_pressed(:char('?'), help: "hint") { app.ask_for_hint() }
-  if ui.is_pressed(:enter, help: "next map") { app.advance() }
-  if ui.is_pressed(:char('u'), help: "undo") { app.undo() }
-  if ui.is_pressed(:char('q'), help: "quit") { ui.quit() }
-  ui.key_help()
+  if app.game.is_solved() {
+    if ui.is_pressed(:enter, help: "next map") { app.advance() }
+  } else if ui.is_pressed(:char('?'), help: "hint") {
+    app.ask_for_hint()
+  }
+
+  if is_letter_pressed('U', help: "undo") or ui.is_pressed(:backspace) { app.undo() }
+  if is_letter_pressed('Q', help: "quit") { ui.quit() }
+}
+
+// The map shows capitals, so a letter works with or without Shift.
+fn is_letter_pressed(capital: Char, help: Str = "") -> Bool {
+  ui.is_pressed(:char(capital.lower_ascii()), help: help) or ui.is_pressed(:char(capital))
+}
+
+fn heading(app: App) {
+  score = "Level {app.level}   Moves {app.game.moves.size}   Par {app.game.puzzle.par}"
+  ui.row(gap: 2, () => {
+    ui.label(
+      "Grain for Every Village",
+      style: Style { color: grain_color, bold: true },
+      width: :fill,
+    )
+    ui.label(score, style: Style { bold: true })
+  })
+}
+
+fn draw_map(edit frame: Frame, app: App) {
+  if picture.draw(edit frame, app.layout, app.game.sacks, spotlight(app)) { return }
+  (columns, rows) = picture.smallest_size(app.layout)
+  frame.put(0, 0, "Enlarge the terminal to", Style {})
+  frame.put(0, 1, "{columns} by {rows + rows_around_map} to see this map.", Style {})
+}
+
+fn spotlight(app: App) -> Spotlight? {
+  if app.hint is some(hint) { return Spotlight { village: hint.giver, color: hint_color } }
+  Spotlight { village: try app.game.moves.last(), color: grain_color }
+}
+
+fn message(app: App) {
+  if app.hint is some(hint) {
+    distance = hint.moves_left.with_noun("move", "moves")
+    text = "Hint: let {letter(hint.giver)} give. The best finish from here takes {distance}."
+    ui.label(text, style: Style { color: hint_color, bold: true })
+  } else if app.game.is_solved() {
+    ui.label(verdict(app.game), style: Style { color: :green, bold: true })
+  } else {
+    ui.label(progress(app.game))
+  }
+}
+
+fn verdict(game: Game) -> Text {
+  extra = game.moves.size - game.puzzle.par
+  if extra == 0 {
+    return "Nobody is short! You made par: it can't be done in fewer moves."
+  }
+
+  "Nobody is short! That was {extra.with_noun("move", "moves")} over par."
+}
+
+fn progress(game: Game) -> Text {
+  giver = game.moves.last()
+    else return "Leave nobody short. Press a village's letter to send a sack down all its roads."
+
+  sent = game.puzzle.roads.count(road => road.other_end(giver) is not none)
+  short = game.sacks.count(held => held < 0).with_noun("village is", "villages are")
+  "{letter(giver)} gave {sent.with_noun("sack", "sacks")}. {short} short."
 }

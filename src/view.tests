@@ -1,34 +1,97 @@
 // A Session runs the view with no terminal.
+import ./reader
 
-// Returns the text on the screen after these keys are typed. The first map is the chain A, C, B, D,
-// in which A has 4, B and C are short 1, and D has 2.
-fn screen_after(keys: Str) -> Text {
-  var app = App.new(1, 1), session = ui.Session.new((80, 24))
-  session.send_keys(keys)
+fn render(edit session: ui.Session, edit app: App) -> Text {
   frame = session.render((edit provider) => with ui.View = edit provider { show(edit app) })
   frame.text()
 }
 
-test "a village's key makes it give" { expect screen_after("a").contains("a: 3") }
-
-test "the puzzle is solved when nobody is short" {
-  expect not screen_after("a").contains("Nobody is short")
-  expect screen_after("ad").contains("Nobody is short")
+// Returns the text on the screen after these keys are typed. The first map is the chain A, C, B, D,
+// in which A has 4, B and C are short 1, and D has 2.
+fn screen_after(keys: Str, level: Int = 1, size: (Int, Int) = (80, 24)) -> Text {
+  var app = App.new(1, level), session = ui.Session.new(size)
+  session.send_keys(keys)
+  render(edit session, edit app)
 }
 
-test "moves are counted against par, and u takes one back" {
+fn stocks_after(keys: Str) -> List<Text> {
+  stocks = reader.read_map(screen_after(keys)).stocks
+  "ABCD".char_list().map(village => stocks[village])
+}
+
+test "the first screen shows the map, the goal and the keys" {
+  screen = screen_after("")
+  expect reader.read_map(screen).roads == ["AC", "BC", "BD"]
+  expect stocks_after("") == ["has 4", "short 1", "short 1", "has 2"]
+  expect screen.contains(each("Leave nobody short.", "all its roads.", "hint", "undo", "quit"))
+}
+
+test "a village's key makes it give, with or without Shift" {
+  expect stocks_after(each("b", "B")) == ["has 4", "short 3", "has 0", "has 3"]
+  expect screen_after("b").contains("B gave 2 sacks. 1 village is short.")
+}
+
+test "a letter that's on no village does nothing" { expect screen_after("ez") == screen_after("") }
+
+test "the puzzle is solved when nobody is short, and is judged against par" {
+  expect not screen_after("a").contains("Nobody is short")
+  expect screen_after("ad").contains("Nobody is short! You made par")
+  expect screen_after("aad").contains("Nobody is short! That was 1 move over par.")
+}
+
+test "moves are counted against par, and u or Backspace takes one back" {
   expect screen_after("ab").contains("Moves 2   Par 2")
-  expect screen_after("abu") == screen_after("a")
+  expect screen_after(each("abu", "abU", "ab\x7f", "adu")) == screen_after("a")
+  expect screen_after("auuu") == screen_after("")
 }
 
 test "a solved map ignores the villages' keys" { expect screen_after("adc") == screen_after("ad") }
 
 test "a hint shows until the position changes" {
-  expect screen_after("?").contains("Hint: let A give.")
+  expect screen_after("?").contains("Hint: let A give. The best finish from here takes 2 moves.")
   expect not screen_after("?a").contains("Hint:") and not screen_after("a?u").contains("Hint:")
 }
 
 test "Enter deals the next map, but only once this one is solved" {
   expect screen_after("a\r") == screen_after("a")
   expect screen_after("ad\r").contains("Level 2   Moves 0   Par 3")
+}
+
+test "every level fits 80 by 24" {
+  level = each(1..=11)
+  seen = reader.read_map(screen_after("", level))
+  expect seen.roads.size == App.new(1, level).game.puzzle.roads.size
+}
+
+test "a terminal that's too small is told just the size that it needs" {
+  cramped = screen_after("", 10, each((62, 18), (63, 17)))
+  expect cramped.contains("63 by 18") and reader.read_map(cramped).stocks.is_empty()
+  expect reader.read_map(screen_after("", 10, (63, 18))).stocks.size == 12
+}
+
+test "a screen of any size can be drawn" (columns: u8, rows: u8) {
+  _ = screen_after("a?", 5, (Int(columns), Int(rows)))
+}
+
+test "after any keys, pressing the letters that the hints name solves the map" (
+  seed: u64,
+  level: u8,
+  choices: List<u8>,
+) {
+  var app = App.new(seed, 1 + level % 10), session = ui.Session.new((80, 24))
+  var screen = render(edit session, edit app)
+  for choice in choices.first_items(20) {
+    events = session.active_events().filter(event => event is not :key(:char('q' | 'Q'), _))
+    session.send_event(events[choice % events.size])
+    screen = render(edit session, edit app)
+  }
+
+  while not screen.contains("Nobody is short") {
+    session.send_keys("?")
+    advice = render(edit session, edit app).cut_text("Hint: let ").1 else panic("there's no hint")
+    session.send_keys(advice[..1])
+    screen = render(edit session, edit app)
+  }
+
+  expect reader.read_map(screen).stocks.values().all(stock => stock.starts_with("has"))
 }
