@@ -10,8 +10,11 @@ pub type App {
   pub readonly layout: Layout,
   pub readonly game: Game,
   pub readonly hint: Hint? = none,
+  // The attempts at this map that were given up by restarting, so that undo can return to them.
+  abandoned: List<Game> = [],
 }
   claim @layout.roads == @game.puzzle.roads
+  claim every attempt in @abandoned { attempt.puzzle == @game.puzzle }
 
   // A hint never outlasts the position that it was worked out for.
   claim if @hint is some(shown) { @game.hint() == shown }
@@ -28,9 +31,21 @@ pub fn App.give(edit self, giver: Village) {
   @game.give(giver)
 }
 
+// Takes back the last move or restart.
 pub fn App.undo(edit self) {
   @hint = none
-  @game.undo()
+  if @game.moves.is_empty() and @abandoned.pop() is some(attempt) {
+    @game = attempt
+  } else {
+    @game.undo()
+  }
+}
+
+pub fn App.restart(edit self) {
+  if @game.moves.is_empty() { return }
+  @hint = none
+  @abandoned.push(@game)
+  @game = Game.new(@game.puzzle)
 }
 
 pub fn App.ask_for_hint(edit self) { @hint = @game.hint() }

@@ -32,6 +32,7 @@ fn handle_keys(edit app: App) {
   }
 
   if is_letter_pressed('U', help: "undo") or ui.is_pressed(:backspace) { app.undo() }
+  if is_letter_pressed('R', help: "restart") { app.restart() }
   if is_letter_pressed('Q', help: "quit") { ui.quit() }
 }
 
@@ -82,7 +83,7 @@ fn verdict(game: Game) -> Text {
     return "Nobody is short! You made par: it can't be done in fewer moves."
   }
 
-  "Nobody is short! That was {extra.with_noun("move", "moves")} over par."
+  "Nobody is short! That was {extra.with_noun("move", "moves")} over par. Press r to try again."
 }
 
 fn progress(game: Game) -> Text {

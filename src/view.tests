@@ -45,6 +45,19 @@ test "moves are counted against par, and u or Backspace takes one back" {
   expect screen_after("auuu") == screen_after("")
 }
 
+test "r starts the same map again" {
+  expect screen_after(each("r", "abr", "aadr", "a?r")) == screen_after("")
+}
+
+test "undo takes back a restart, and then the moves before it" {
+  expect screen_after(each("abru", "abrru", "abrcuu", "abrcruuu")) == screen_after("ab")
+  expect screen_after("abruu") == screen_after("a")
+}
+
+test "undo stops at the start of a new map" {
+  expect screen_after("brad\ruu") == screen_after("", level: 2)
+}
+
 test "a solved map ignores the villages' keys" { expect screen_after("adc") == screen_after("ad") }
 
 test "a hint shows until the position changes" {
