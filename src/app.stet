@@ -10,6 +10,8 @@ pub type App {
   pub readonly layout: Layout,
   pub readonly game: Game,
   pub readonly hint: Hint? = none,
+  // When the last move was made, unless an undo or a restart has come since.
+  pub readonly gave_at: Duration? = none,
   // The attempts at this map that were given up by restarting, so that undo can return to them.
   abandoned: List<Game> = [],
 }
@@ -25,15 +27,17 @@ pub fn App.new(seed: u64, level: Level) -> App {
 }
 
 // A solved map stays solved, so that a stray key can't spoil it.
-pub fn App.give(edit self, giver: Village) {
+pub fn App.give(edit self, giver: Village, now: Duration) {
   if @game.is_solved() { return }
   @hint = none
+  @gave_at = now
   @game.give(giver)
 }
 
 // Takes back the last move or restart.
 pub fn App.undo(edit self) {
   @hint = none
+  @gave_at = none
   if @game.moves.is_empty() and @abandoned.pop() is some(attempt) {
     @game = attempt
   } else {
@@ -44,6 +48,7 @@ pub fn App.undo(edit self) {
 pub fn App.restart(edit self) {
   if @game.moves.is_empty() { return }
   @hint = none
+  @gave_at = none
   @abandoned.push(@game)
   @game = Game.new(@game.puzzle)
 }

@@ -3,8 +3,11 @@ import extra/tui { Color, Frame, Style }
 import ./atlas { Layout, Site }
 import ./rules { Road, Village }
 
-// A village to pick out, along with its roads.
-pub data Spotlight { village: Village, color: Color }
+// A village to pick out, along with its roads. With `traveled`, a sack is drawn that far along
+// each.
+pub data Spotlight { village: Village, color: Color, traveled: Percent? = none }
+
+pub type Percent = Int where 0 <= it < 100
 
 data Cell { x: Int, y: Int }
 
@@ -37,13 +40,12 @@ pub fn draw(edit frame: Frame, layout: Layout, sacks: [Int], spotlight: Spotligh
   }
 
   for road in layout.roads {
-    style = if spotlight is some(lit) and road.other_end(lit.village) is not none {
-      Style { color: lit.color, bold: true }
+    route = placement.route(layout, road)
+    if spotlight is some(lit) and road.other_end(lit.village) is not none {
+      draw_lit_road(edit frame, route, lit, is_outbound: road.from == lit.village)
     } else {
-      Style {}
+      draw_road(edit frame, route, Style {})
     }
-
-    draw_road(edit frame, placement.route(layout, road), style)
   }
 
   true
@@ -121,6 +123,16 @@ fn draw_road(edit frame: Frame, route: Route, style: Style) {
     cell = route.cell(step)
     frame.put(cell.x, cell.y, glyph, style)
   }
+}
+
+fn draw_lit_road(edit frame: Frame, route: Route, lit: Spotlight, is_outbound: Bool) {
+  style = Style { color: lit.color, bold: true }
+  draw_road(edit frame, route, style)
+
+  traveled = lit.traveled else return
+  passed = route.length * traveled / 100
+  sack = route.cell(if is_outbound { 1 + passed } else { route.length - passed })
+  frame.put(sack.x, sack.y, "●", style)
 }
 
 fn draw_village(

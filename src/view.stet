@@ -3,10 +3,14 @@ import extra/term_ui as ui
 import extra/tui { Frame, Style }
 import ./app { App }
 import ./game { Game }
-import ./picture { Spotlight, letter }
+import ./picture { Percent, Spotlight, letter }
 
 const hint_color: tui.Color = :cyan
 const grain_color: tui.Color = :yellow
+
+// How long a sack takes to cross a road, and how often it's redrawn on the way.
+const travel_time = 300ms
+const frame_time = 25ms
 
 // The heading, the message, the list of keys, and a blank row on each side of the map.
 const rows_around_map = 5
@@ -14,7 +18,9 @@ const rows_around_map = 5
 // This runs again after every key, so it changes the state only inside a handler.
 pub fn show(edit app: App) {
   heading(app)
-  ui.column(padding: (0, 1), () => ui.canvas((edit frame) => draw_map(edit frame, app)))
+  lit = spotlight(app, ui.elapsed())
+  if lit?.traveled is not none { _ = ui.every("travel", frame_time) }
+  ui.column(padding: (0, 1), () => ui.canvas((edit frame) => draw_map(edit frame, app, lit)))
   message(app)
   ui.key_help()
   handle_keys(edit app)
@@ -22,7 +28,7 @@ pub fn show(edit app: App) {
 
 fn handle_keys(edit app: App) {
   for village in 0..app.game.sacks.size {
-    if is_letter_pressed(letter(village)) { app.give(village) }
+    if is_letter_pressed(letter(village)) { app.give(village, ui.elapsed()) }
   }
 
   if app.game.is_solved() {
@@ -53,16 +59,23 @@ fn heading(app: App) {
   })
 }
 
-fn draw_map(edit frame: Frame, app: App) {
-  if picture.draw(edit frame, app.layout, app.game.sacks, spotlight(app)) { return }
+fn draw_map(edit frame: Frame, app: App, lit: Spotlight?) {
+  if picture.draw(edit frame, app.layout, app.game.sacks, lit) { return }
   (columns, rows) = picture.smallest_size(app.layout)
   frame.put(0, 0, "Enlarge the terminal to", Style {})
   frame.put(0, 1, "{columns} by {rows + rows_around_map} to see this map.", Style {})
 }
 
-fn spotlight(app: App) -> Spotlight? {
+fn spotlight(app: App, now: Duration) -> Spotlight? {
   if app.hint is some(hint) { return Spotlight { village: hint.giver, color: hint_color } }
-  Spotlight { village: try app.game.moves.last(), color: grain_color }
+  giver = try app.game.moves.last()
+  traveled = if app.gave_at is some(start) {
+    Percent.of((now - start).ms() * 100 / travel_time.ms())
+  } else {
+    none
+  }
+
+  Spotlight { village: giver, color: grain_color, traveled }
 }
 
 fn message(app: App) {

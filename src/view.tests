@@ -1,9 +1,16 @@
 // A Session runs the view with no terminal.
 import ./reader
 
-fn render(edit session: ui.Session, edit app: App) -> Text {
+fn render_now(edit session: ui.Session, edit app: App) -> Text {
   frame = session.render((edit provider) => with ui.View = edit provider { show(edit app) })
   frame.text()
+}
+
+// Handles the keys that were sent, and returns the screen once the sacks have arrived.
+fn render(edit session: ui.Session, edit app: App) -> Text {
+  _ = render_now(edit session, edit app)
+  session.advance(travel_time)
+  render_now(edit session, edit app)
 }
 
 // Returns the text on the screen after these keys are typed. The first map is the chain A, C, B, D,
@@ -29,6 +36,23 @@ test "the first screen shows the map, the goal and the keys" {
 test "a village's key makes it give, with or without Shift" {
   expect stocks_after(each("b", "B")) == ["has 4", "short 3", "has 0", "has 3"]
   expect screen_after("b").contains("B gave 2 sacks. 1 village is short.")
+}
+
+test "a sack travels away from the giver down each road, and then the screen rests" {
+  var app = App.new(1, 1), session = ui.Session.new((80, 24))
+  session.send_keys("c")
+
+  // C's two roads lead up from row 15 to row 7.
+  leaving = render_now(edit session, edit app).lines()
+  expect leaving[15].count("●") == 2 and leaving[7].count("●") == 0
+  expect session.next_timeout() == frame_time
+
+  session.advance(travel_time - 1ms)
+  arriving = render_now(edit session, edit app).lines()
+  expect arriving[15].count("●") == 0 and arriving[7].count("●") == 2
+
+  expect render(edit session, edit app).lines()[7].count("●") == 0
+  expect session.next_timeout() is none
 }
 
 test "a letter that's on no village does nothing" { expect screen_after("ez") == screen_after("") }
