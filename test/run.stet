@@ -1,17 +1,41 @@
-// Types into the built program, PROGRAM, on a terminal of its own, and checks what it draws.
-//
-// Keep this to starting, a key or two and quitting. Test whole screens with a ui.Session.
+// Plays the built program, PROGRAM, on a terminal of its own: ten maps by their hints, and then a
+// hint on the largest map after a huge mess.
 import exec
 import net
 import tasks
 import extra/tui
 
-// Plays the program's output on `screen`, which is a terminal emulator, until that shows `text`.
-fn wait_for(terminal: net.Conn, edit screen: tui.Pane, text: Str) {
-  while not screen.frame(0).text().contains(text) {
-    output = tasks.limit_waits(10s, () => terminal.next()) catch _ { none }
-    _ = screen.push(output else panic("it didn't show {text}, but {screen.frame(0).text()}"))
+const mess_size = 10_000
+
+// `screen` is a terminal emulator, which shows what the program has sent so far.
+type Player { terminal: net.ConnId, screen: tui.Pane }
+
+// Types these keys, and returns the screen once it shows `expected`.
+fn Player.press(edit self, keys: Str, expected: Str) -> Text {
+  @terminal.add(keys.bytes)
+  loop {
+    shown = @screen.frame(0).text()
+    if shown.contains(expected) and not @screen.is_updating() { return shown }
+    output = tasks.limit_waits(60s, () => @terminal.next()) catch _ { none }
+    _ = @screen.push(output else panic("it didn't show {expected}, but {shown}"))
   }
+}
+
+fn word_after(shown: Str, words: Str) -> Text {
+  rest = shown.cut_text(words).1 else panic("there's no {words} in {shown}")
+  rest.words().first() else panic("nothing follows {words}")
+}
+
+// Following hints from the start has to make par exactly.
+fn Player.solve_by_hints(edit self, level: Int) {
+  start = @press("", "Level {level}   Moves 0")
+  par = word_after(start, "Par ").to_int() else panic("par isn't a number")
+  for move in 1..=par {
+    giver = word_after(@press("?", "Hint:"), "Hint: let ")
+    _ = @press(giver, "Moves {move} ")
+  }
+
+  _ = @press("", "You made par")
 }
 
 fn main() {
@@ -26,13 +50,20 @@ fn main() {
 
   :started(child) = exec.start("{program} --seed 1", options) else panic("it didn't start")
   terminal = Exec.stream(child, :input) else panic("it has no terminal")
-  var screen = tui.Pane.new(80, 24, 0)
-  wait_for(terminal, edit screen, "has 4")
-  terminal.add("a".bytes)
-  wait_for(terminal, edit screen, "has 3")
-  terminal.add("q".bytes)
+  var player = Player { terminal, screen: tui.Pane.new(80, 24, 0) }
+  for level in 1..=10 {
+    player.solve_by_hints(level)
+    _ = player.press("\r", "Level {level + 1} ")
+  }
+
+  // The keys go in batches, since the terminal's buffer is small.
+  for sent in 100..=mess_size by 100 { _ = player.press("a".repeat(100), "Moves {sent} ") }
+  _ = player.press("?", "Hint:")
+  _ = player.press("r", "Moves 0 ")
+  _ = player.press("u", "Moves {mess_size} ")
+  player.terminal.add("q".bytes)
 
   // Read to the end, since it can't end while the terminal's buffer is full.
-  while tasks.limit_waits(10s, () => terminal.next()) is not none {}
+  while tasks.limit_waits(10s, () => player.terminal.next()) is not none {}
   if not exec.wait_for_end(child) is :exited(0) { panic("it didn't end cleanly") }
 }
