@@ -47,6 +47,8 @@ pub fn Game.new(take puzzle: Puzzle) -> Game {
 }
 
 pub fn Game.is_solved(self) -> Bool {
+  claim result == every held in @sacks { held >= 0 }
+
   // Nobody ever beats par.
   claim if result { @moves.size >= @puzzle.par }
 
