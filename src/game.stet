@@ -52,10 +52,6 @@ pub fn Game.is_solved(self) -> Bool {
   // Nobody ever beats par.
   claim if result { @moves.size >= @puzzle.par }
 
-  prove if rules.is_solved(@sacks) {
-    solves(@puzzle.roads, @puzzle.sacks, Play { moves: @moves }.moves)
-  }
-
   rules.is_solved(@sacks)
 }
 

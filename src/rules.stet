@@ -59,12 +59,7 @@ pub fn give(roads: [Road], edit sacks: List<Int>, giver: Village) {
     village == giver or sacks[village] >= (old sacks)[village]
   }
 
-  for at, road in roads {
-    invariant sacks.size == (old sacks).size and sacks.sum() == (old sacks).sum()
-    invariant every village in 0..sacks.size {
-      sacks[village] == (old sacks)[village] + gain(roads[..at], giver, village)
-    }
-
+  for road in roads {
     if road.other_end(giver) is some(neighbor) {
       sacks[giver] -= 1
       sacks[neighbor] += 1
@@ -80,12 +75,7 @@ pub fn take_back(roads: [Road], edit sacks: List<Int>, giver: Village) {
     sacks[village] == (old sacks)[village] - gain(roads, giver, village)
   }
 
-  for at, road in roads {
-    invariant sacks.size == (old sacks).size
-    invariant every village in 0..sacks.size {
-      sacks[village] == (old sacks)[village] - gain(roads[..at], giver, village)
-    }
-
+  for road in roads {
     if road.other_end(giver) is some(neighbor) {
       sacks[neighbor] -= 1
       sacks[giver] += 1

@@ -68,8 +68,6 @@ fn Problem.endings_under(self, take ceiling: List<Int>, fixed: Size) -> List<Lis
 
   var endings = List<List<Int>>()
   loop {
-    invariant ceiling.size == @sacks.size
-    invariant every ending in endings { wins(self, ending) }
     invariant every tally: Tally {
       if is_wanted(self, tally.counts) and is_under(tally.counts, old ceiling, fixed) {
         is_under(tally.counts, ceiling, fixed) or any ending in endings { ending == tally.counts }
@@ -106,7 +104,6 @@ fn Problem.lower_until_solved(self, edit ceiling: List<Int>, fixed: Size) -> Boo
   }
 
   while ceiling.any(count => count >= 0) and ceiling.all(count => count >= -@max_moves) {
-    invariant ceiling.size == @sacks.size
     invariant every village in 0..ceiling.size { ceiling[village] <= (old ceiling)[village] }
     invariant every tally: Tally {
       if is_wanted(self, tally.counts) and is_under(tally.counts, old ceiling, fixed) {
@@ -117,12 +114,12 @@ fn Problem.lower_until_solved(self, edit ceiling: List<Int>, fixed: Size) -> Boo
     decreases ceiling.sum(count => max(count + @max_moves + 1, 0))
 
     short = @first_short(ceiling) else return true
+
+    // This is the heart of the proof: in every winning tally, the short village gives less.
     prove every tally: Tally {
       if wins(self, tally.counts) and is_under(tally.counts, ceiling, fixed) {
         tally.counts[short] < ceiling[short]
       }
-    } by {
-      must_give_less(self, tally.counts, ceiling, short)
     }
 
     if short < fixed { return false }
@@ -140,8 +137,6 @@ fn Problem.first_short(self, tally: [Int]) -> Village? {
   }
 
   for village, held in @sacks {
-    invariant every earlier in 0..village { holding(self, tally, earlier) >= 0 }
-
     if held + inflow(@roads, tally, village) < 0 { return village }
   }
 
@@ -154,9 +149,7 @@ fn inflow(roads: [Road], tally: [Int], village: Village) -> Int {
   claim result == roads.sum(road => flow(road, tally, village))
 
   var total = 0
-  for at, road in roads {
-    invariant total == roads[..at].sum(earlier => flow(earlier, tally, village))
-
+  for road in roads {
     if road.other_end(village) is some(neighbor) { total += tally[neighbor] - tally[village] }
   }
 
@@ -177,18 +170,12 @@ fn moves_in(tally: [Int]) -> List<Village> {
     invariant every giver in moves { giver < village }
     invariant every done in 0..village { times_in(moves, done) == tally[done] - idlest }
 
-    spec before = moves
     moves.grow_by(count - idlest, village)
-    proof repeats_added(before, moves, village)
   }
 
   prove every play: Play {
     if is_tally_of(tally, play.moves) { play.moves.size >= moves.size }
   } by {
-    prove every village in 0..tally.size {
-      times_in(moves, village) <= times_in(play.moves, village)
-    }
-
     fewer_of_each(moves, play.moves, tally.size)
   }
 

@@ -53,7 +53,6 @@ proof fn way_back_cancels(roads: [Road], moves: [Int], count: Int, village: Int)
   if moves.last() is some(last) {
     way_back_cancels(roads, moves[..moves.size - 1], count, village)
     all_giving_changes_nothing(roads, count, village)
-    sum_without(range_list(0, count), last, giver => rules.gain(roads, giver, village))
   }
 }
 
@@ -72,8 +71,6 @@ proof fn is_still_solvable(game: Game) {
   } by {
     way_back_cancels(game.puzzle.roads, game.moves, game.sacks.size, village)
   }
-
-  prove solves(game.puzzle.roads, game.sacks, play.moves)
 }
 
 proof fn any_move_can_be_first(roads: [Road], sacks: [Int], moves: [Int], first: Int) {

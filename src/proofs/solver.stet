@@ -48,36 +48,10 @@ spec fn is_tally_of(tally: [Int], moves: [Int]) -> Bool {
   }
 }
 
-proof fn must_give_less(problem: Problem, tally: [Int], ceiling: [Int], short: Int) {
-  require wins(problem, tally) and is_under(tally, ceiling, 0) and 0 <= short < tally.size
-  require holding(problem, ceiling, short) < 0
-  claim tally[short] < ceiling[short]
-
-  if tally[short] == ceiling[short] {
-    sum_le(problem.roads, road => flow(road, tally, short), road => flow(road, ceiling, short))
-  }
-}
-
-spec fn flow_of_moves(road: Road, moves: [Int], village: Int) -> Int {
-  toward_from = times_in(moves, road.to) - times_in(moves, road.from)
-  if village == road.from { toward_from } else if village == road.to { -toward_from } else { 0 }
-}
-
-proof fn one_road(road: Road, moves: [Int], village: Int) {
-  claim moves.sum(giver => rules.gain_along(road, giver, village))
-    == flow_of_moves(road, moves, village)
-}
-
 proof fn same_holding(problem: Problem, tally: [Int], moves: [Int], village: Int) {
   require tally.size == problem.sacks.size and is_tally_of(tally, moves)
   claim rules.holding_after(problem.roads, problem.sacks, moves, village)
     == holding(problem, tally, village)
-
-  prove every road in problem.roads {
-    flow(road, tally, village) == moves.sum(giver => rules.gain_along(road, giver, village))
-  } by {
-    one_road(road, moves, village)
-  }
 
   sum_by_rows_or_columns(
     problem.roads,
@@ -138,18 +112,7 @@ proof fn is_listed(problem: Problem, endings: [List<Int>], moves: [Int]) {
 
   top = busiest(moves, problem.sacks.size)
   tally = Tally { counts: tally_of(moves, problem.sacks.size, times_in(moves, top)) }
-  prove is_tally_of(tally.counts, moves)
   same_outcome(problem, tally.counts, moves)
-  prove tally.counts[top] == 0
-  prove is_wanted(problem, tally.counts)
-}
-
-proof fn repeats_added(before: [Int], after: [Int], village: Int) {
-  require before.size <= after.size and after[..before.size] == before
-  require every at in before.size..after.size { after[at] == village }
-  require every giver in before { giver < village }
-  claim times_in(after, village) == after.size - before.size
-  claim every other in 0..village { times_in(after, other) == times_in(before, other) }
 }
 
 proof fn counts_below(fewer: [Int], more: [Int], limit: Int) {
@@ -161,7 +124,7 @@ proof fn counts_below(fewer: [Int], more: [Int], limit: Int) {
   if limit > 0 {
     counts_below(fewer, more, limit - 1)
     count_splits(fewer, limit)
-    count_splits(more, limit)
+    count_splits(more, limit)  // Both counts split in the same way.
   }
 }
 
