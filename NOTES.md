@@ -1,5 +1,8 @@
 # Notes
 
+## Open questions about the spec
+- Does "undo is always available" reach back into the previous map? Here it doesn't. It takes back every move and restart on this map, even the winning move, and stops at the map's start.
+
 ## Rules that must always hold
 1. Giving sends exactly one sack down each of the giver's roads, even into debt. No grain appears or vanishes.
 2. Every map I'm dealt can be solved, and isn't solved already.
@@ -7,3 +10,13 @@
 4. Following hints always finishes the puzzle, whatever mess I've made.
 5. Undo is always available, and puts things back exactly as they were.
 6. I can see exactly which villages each road joins. The screen shows every road, and no others.
+
+## Other rules
+- A hint names a move and doesn't make it. Hints cost nothing, and an undone move doesn't count against par.
+- A solved map ignores the villages' keys until an undo or a restart.
+- Letters work with or without Shift.
+- Levels go on after the tenth, with new maps that are just as hard. `--level` takes 1 to 1,000,000.
+- Each level has a fixed par, and no village starts with more than 6 sacks, or more than 6 short.
+- If the terminal is too small for the whole map, it shows the size that it needs and no part of the map. The keys still work.
+- A number too long for "has" or "short" to fit beside it is shown alone, with a minus sign for a shortage.
+- Nothing is saved between runs.
