@@ -26,7 +26,11 @@ test "par is what trying every sequence of moves finds" {
   expect model.fewest_moves(puzzle.roads, puzzle.sacks, puzzle.par) == puzzle.par
 }
 
-test "hints finish any map after any mess" (seed: u64, level: u8, mess: List<u8>) {
+// Both the number of hints and the work for each grow with the mess, so a longer one has its own
+// test.
+type Mess = List<u8> where it.size <= 200
+
+test "hints finish any map after any mess" (seed: u64, level: u8, mess: Mess) {
   var game = Game.new(deal(seed, 1 + level % 11).puzzle)
   for choice in mess { game.give(choice % game.sacks.size) }
 
@@ -37,4 +41,15 @@ test "hints finish any map after any mess" (seed: u64, level: u8, mess: List<u8>
   }
 
   expect model.nobody_is_short(sacks)
+}
+
+test "after thousands of bad moves, each hint still brings the end one move closer" {
+  var game = Game.new(deal(u64.max_value(), 11).puzzle)
+  for _ in 0..5004 { game.give(1) }
+
+  distance = game.hint()?.moves_left else panic("there's no hint")
+  for followed in 1..=100 {
+    game.give(game.hint()?.giver else panic("there's no hint"))
+    expect game.hint()?.moves_left == distance - followed
+  }
 }
