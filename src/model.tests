@@ -34,3 +34,15 @@ pub fn fewest_moves(roads: [Road], sacks: [Int], max_moves: Size) -> Size? {
 
   none
 }
+
+// The villages are lettered in order.
+pub fn letter_of(village: Size) -> Char { "ABCDEFGHIJKL".char_list()[village] }
+
+// Each road as two letters, in sorted order.
+pub fn road_names(roads: [Road]) -> List<Text> {
+  roads.map(road => "{letter_of(road.from)}{letter_of(road.to)}").sorted()
+}
+
+pub fn roads_from(roads: [Road], village: Size) -> List<Road> {
+  roads.filter(road => road.from == village or road.to == village)
+}

@@ -1,5 +1,6 @@
 import ./levels
-import ./reader
+import ./model
+import ./reader { Lit }
 
 // Four villages, with a road in each direction.
 fn sample_layout() -> Layout {
@@ -55,4 +56,43 @@ test "the roads that can be traced on the screen are just the map's" (
   for village, held in dealt.puzzle.sacks {
     expect seen.stocks[letter(village)] == if held < 0 { "short {-held}" } else { "has {held}" }
   }
+}
+
+test "a spotlight picks out one village and its roads, and hides no road" (
+  seed: u64,
+  level: u8,
+  extra_columns: u8,
+  extra_rows: u8,
+  choice: u8,
+  traveled: Percent?,
+) {
+  dealt = levels.deal(seed, 1 + level % 10)
+  (columns, rows) = smallest_size(dealt.layout)
+  var frame = Frame.new((columns + extra_columns % 128, rows + extra_rows % 48))
+  village = choice % dealt.puzzle.sacks.size
+  lit = Spotlight { village, color: :cyan, traveled }
+  expect draw(edit frame, dealt.layout, dealt.puzzle.sacks, lit)
+
+  seen = reader.read_map(frame.text())
+  own_roads = model.road_names(model.roads_from(dealt.puzzle.roads, village))
+  expect seen.roads == model.road_names(dealt.puzzle.roads)
+  expect seen.sacks_near.keys().sorted() == if traveled is none { [] } else { own_roads }
+  expect reader.read_lit(frame, :cyan)
+    == Lit { villages: [model.letter_of(village)], roads: own_roads }
+}
+
+// The smallest size has the shortest roads, where a sack covers half of one.
+test "a sack starts beside the giver and ends beside its neighbor, whichever way the road runs" {
+  (layout, giver, traveled) = (sample_layout(), each(0..4), each(0, 99))
+  var frame = Frame.new(each((37, 8), (80, 19)))
+  expect draw(edit frame, layout, [0, 0, 0, 0], Spotlight {
+    village: giver,
+    color: :cyan,
+    traveled,
+  })
+
+  seen = reader.read_map(frame.text())
+  expect seen.roads == ["AB", "AD", "BD", "CD"]
+  expect seen.sacks_near.size == [2, 2, 1, 3][giver]
+  for _, nearer in seen.sacks_near { expect (nearer == model.letter_of(giver)) == (traveled == 0) }
 }

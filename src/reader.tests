@@ -1,42 +1,95 @@
-// Reads a map back from the text on a screen, as a player would. It calls none of the program.
+// Reads a map back from a screen, as a player would. It calls none of the program.
+import extra/tui { Color, Frame }
 
 pub data Seen {
   // What each village's box says, by its letter.
   stocks: Map<Char, Text>,
   // Each road as two letters, such as "AC", in sorted order.
   roads: List<Text>,
+  // The roads that have a sack on them, each with the letter of the end that the sack is nearer.
+  sacks_near: Map<Text, Char>,
 }
 
+// The villages whose letters are drawn in some color, and the roads that are.
+pub data Lit { villages: List<Char> = [], roads: List<Text> = [] }
+
 data Outline { left: Int, top: Int, right: Int, bottom: Int, letter: Char, stock: Text }
+
+// A road, with its cells in order from its first village to its second.
+data Trail { from: Char, to: Char, cells: List<(Int, Int)> }
 
 type Screen { rows: List<List<Char>> }
 
 const lines = [('─', 1, 0), ('│', 0, 1), ('\u{2572}', 1, 1), ('\u{2571}', -1, 1)]
+const sack = '●'
 
-// Panics at any piece of a line that doesn't run straight from one box to another.
+// Panics at any piece of a line that doesn't run straight from one box to another, and at a sack
+// that's on no road.
 pub fn read_map(text: Str) -> Seen {
-  screen = Screen { rows: text.lines().map(line => line.char_list()) }
-  var boxes = List<Outline>(), roads = Set<Text>()
-  for y, row in screen.rows {
-    for x, char in row {
-      if char == '╭' { boxes.push(screen.outline(x, y)) }
-    }
+  screen = Screen.new(text)
+  boxes = screen.boxes()
+  trails = screen.trails(boxes)
+  var sacks_near = Map<Text, Char>()
+  for (x, y) in screen.find_all(sack) {
+    if boxes.any(box => box.covers(x, y)) { continue }
+    trail = trails.first_where(road => road.cells.has((x, y))) else panic("a sack is on no road")
+    if sacks_near.has(trail.name()) { panic("a road has two sacks") }
+    is_in_first_half = trail.cells.first_items(trail.cells.size / 2).has((x, y))
+    sacks_near[trail.name()] = if is_in_first_half { trail.from } else { trail.to }
   }
 
-  for y, row in screen.rows {
-    for x, char in row {
-      if boxes.any(box => box.covers(x, y)) { continue }
-      (_, right, down) = lines.first_where(line => line.0 == char) else continue
-      back = screen.follow(boxes, x, y, -right, -down)
-      ahead = screen.follow(boxes, x, y, right, down)
-      roads.add("{back}{ahead}")
-    }
+  Seen {
+    stocks: Map.of(boxes, box => (box.letter, box.stock)),
+    roads: trails.map(trail => trail.name()).sorted(),
+    sacks_near,
   }
-
-  Seen { stocks: Map.of(boxes, box => (box.letter, box.stock)), roads: roads.keys().sorted() }
 }
 
+// Panics if only a part of some road has this color.
+pub fn read_lit(frame: Frame, color: Color) -> Lit {
+  screen = Screen.new(frame.text())
+  boxes = screen.boxes()
+  var colored = Set<(Int, Int)>()
+  for y, runs in frame.runs() {
+    var x = 0
+    for run in runs {
+      width = run.text.char_count()
+      if run.style.color == color { colored.extend(List.filled_by(width, at => (x + at, y))) }
+      x += width
+    }
+  }
+
+  lit_boxes = boxes.filter(box => {
+    colored.any(((x, y)) => box.covers(x, y) and screen.at(x, y) == box.letter)
+  })
+
+  lit_trails = screen.trails(boxes).filter(trail => trail.cells.any(cell => colored.has(cell)))
+  if lit_trails.any(trail => not trail.cells.all(cell => colored.has(cell))) {
+    panic("a road changes color")
+  }
+
+  Lit {
+    villages: lit_boxes.map(box => box.letter),
+    roads: lit_trails.map(trail => trail.name()).sorted(),
+  }
+}
+
+fn Screen.new(text: Str) -> Screen { Screen { rows: text.lines().map(line => line.char_list()) } }
+
 fn Screen.at(self, x: Int, y: Int) -> Char { @rows.get(y)?.get(x) else ' ' }
+
+fn Screen.find_all(self, wanted: Char) -> List<(Int, Int)> {
+  var cells = List<(Int, Int)>()
+  for y, row in @rows {
+    for x, char in row {
+      if char == wanted { cells.push((x, y)) }
+    }
+  }
+
+  cells
+}
+
+fn Screen.boxes(self) -> List<Outline> { @find_all('╭').map(((x, y)) => @outline(x, y)) }
 
 fn Outline.covers(self, x: Int, y: Int) -> Bool { @left <= x <= @right and @top <= y <= @bottom }
 
@@ -51,12 +104,40 @@ fn Screen.outline(self, left: Int, top: Int) -> Outline {
   Outline { left, top, right, bottom: top + height, letter, stock: stock.trim() }
 }
 
-// Follows a line for as long as it stays the same, and returns the letter of the box that it meets.
-fn Screen.follow(self, boxes: [Outline], from_x: Int, from_y: Int, right: Int, down: Int) -> Char {
-  var x = from_x, y = from_y
+fn Trail.name(self) -> Text { "{@from}{@to}" }
+
+fn Screen.trails(self, boxes: [Outline]) -> List<Trail> {
+  var trails = List<Trail>()
+  for (line, right, down) in lines {
+    var traced = Set<(Int, Int)>()
+    for (x, y) in @find_all(line) {
+      if traced.has((x, y)) or boxes.any(box => box.covers(x, y)) { continue }
+      (from, behind) = @follow(boxes, x, y, -right, -down)
+      (to, ahead) = @follow(boxes, x, y, right, down)
+      trail = Trail { from, to, cells: behind.reversed() + [(x, y)] + ahead }
+      traced.extend(trail.cells)
+      trails.push(trail)
+    }
+  }
+
+  trails
+}
+
+// Follows a line for as long as it stays the same, or is under a sack. Returns the letter of the
+// box that it meets, and the cells on the way there.
+fn Screen.follow(
+  self,
+  boxes: [Outline],
+  from_x: Int,
+  from_y: Int,
+  right: Int,
+  down: Int,
+) -> (Char, List<(Int, Int)>) {
+  var x = from_x, y = from_y, cells = List<(Int, Int)>()
   loop {
-    if boxes.first_where(box => box.covers(x, y)) is some(box) { return box.letter }
-    if @at(x, y) != @at(from_x, from_y) { panic("a road leads nowhere") }
     (x, y) = (x + right, y + down)
+    if boxes.first_where(box => box.covers(x, y)) is some(box) { return (box.letter, cells) }
+    if @at(x, y) != @at(from_x, from_y) and @at(x, y) != sack { panic("a road leads nowhere") }
+    cells.push((x, y))
   }
 }
