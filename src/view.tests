@@ -1,9 +1,14 @@
 // A Session runs the view with no terminal.
-import ./reader
+import ./model
+import ./reader { Lit }
+import ./rules { Road, Village }
+
+fn render_frame(edit session: ui.Session, edit app: App) -> Frame {
+  session.render((edit provider) => with ui.View = edit provider { show(edit app) })
+}
 
 fn render_now(edit session: ui.Session, edit app: App) -> Text {
-  frame = session.render((edit provider) => with ui.View = edit provider { show(edit app) })
-  frame.text()
+  render_frame(edit session, edit app).text()
 }
 
 // Handles the keys that were sent, and returns the screen once the sacks have arrived.
@@ -24,6 +29,19 @@ fn screen_after(keys: Str, level: Int = 1, size: (Int, Int) = (80, 24)) -> Text 
 fn stocks_after(keys: Str) -> List<Text> {
   stocks = reader.read_map(screen_after(keys)).stocks
   "ABCD".char_list().map(village => stocks[village])
+}
+
+// The village that the hint's words name.
+fn hinted_village(screen: Str) -> Village? {
+  advice = try screen.cut_text("Hint: let ").1
+  Size.of(Int(advice[0]) - 'A')
+}
+
+fn lit_around(roads: [Road], village: Village) -> Lit {
+  Lit {
+    villages: [model.letter_of(village)],
+    roads: model.road_names(model.roads_from(roads, village)),
+  }
 }
 
 test "the first screen shows the map, the goal and the keys" {
@@ -87,6 +105,25 @@ test "a solved map ignores the villages' keys" { expect screen_after("adc") == s
 test "a hint shows until the position changes" {
   expect screen_after("?").contains("Hint: let A give. The best finish from here takes 2 moves.")
   expect not screen_after("?a").contains("Hint:") and not screen_after("a?u").contains("Hint:")
+}
+
+test "a hint lights up the village that it names, and after a move the giver is lit instead" {
+  var app = App.new(1, each(1..=10)), session = ui.Session.new((80, 24))
+  roads = app.game.puzzle.roads
+  for _ in 0..app.game.puzzle.par {
+    session.send_keys("?")
+    hinted = render_frame(edit session, edit app)
+    village = hinted_village(hinted.text()) else panic("there's no hint")
+    expect reader.read_lit(hinted, :cyan) == lit_around(roads, village)
+    expect reader.read_lit(hinted, :yellow) == Lit {}
+    expect reader.read_map(hinted.text()).roads == model.road_names(roads)
+
+    session.send_keys("{model.letter_of(village)}")
+    moved = render_frame(edit session, edit app)
+    expect reader.read_lit(moved, :yellow) == lit_around(roads, village)
+    expect reader.read_lit(moved, :cyan) == Lit {}
+    expect reader.read_map(moved.text()).roads == model.road_names(roads)
+  }
 }
 
 test "Enter deals the next map, but only once this one is solved" {
