@@ -40,6 +40,27 @@ test "a huge number keeps all its digits" {
     == ["has 12345", "short 123", "-12345678", "123456"]
 }
 
+// The smallest frame in which the sample has large boxes.
+const roomy = (55, 15)
+
+test "a large box has a dot for each sack, and a ring for each that's missing" {
+  seen = reader.read_map(drawn(sample_layout(), [3, -2, 0, 1], roomy) else panic("no fit"))
+  expect seen.stocks.values() == ["has 3", "short 2", "has 0", "has 1"]
+  expect seen.heaps.values() == ["● ● ●", "○ ○", "", "●"]
+}
+
+test "dots or rings that wouldn't all fit are left out" {
+  seen = reader.read_map(drawn(sample_layout(), [7, -7, 8, -8], roomy) else panic("no fit"))
+  expect seen.stocks.values() == ["has 7", "short 7", "has 8", "short 8"]
+  expect seen.heaps.values() == ["● ● ● ● ● ● ●", "○ ○ ○ ○ ○ ○ ○", "", ""]
+}
+
+test "just the villages that are short are marked in red" {
+  var frame = Frame.new(each((37, 8), roomy))
+  expect draw(edit frame, sample_layout(), [3, -1, 0, -11], none)
+  expect reader.read_lit(frame, :red) == Lit { villages: ['B', 'D'] }
+}
+
 test "the roads that can be traced on the screen are just the map's" (
   seed: u64,
   level: u8,

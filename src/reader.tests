@@ -4,6 +4,8 @@ import extra/tui { Color, Frame }
 pub data Seen {
   // What each village's box says, by its letter.
   stocks: Map<Char, Text>,
+  // The dots or rings under those words, which only a large box has room for.
+  heaps: Map<Char, Text>,
   // Each road as two letters, such as "AC", in sorted order.
   roads: List<Text>,
   // The roads that have a sack on them, each with the letter of the end that the sack is nearer.
@@ -13,7 +15,7 @@ pub data Seen {
 // The villages whose letters are drawn in some color, and the roads that are.
 pub data Lit { villages: List<Char> = [], roads: List<Text> = [] }
 
-data Outline { left: Int, top: Int, right: Int, bottom: Int, letter: Char, stock: Text }
+data Outline { left: Int, top: Int, right: Int, bottom: Int, letter: Char }
 
 // A road, with its cells in order from its first village to its second.
 data Trail { from: Char, to: Char, cells: List<(Int, Int)> }
@@ -39,7 +41,8 @@ pub fn read_map(text: Str) -> Seen {
   }
 
   Seen {
-    stocks: Map.of(boxes, box => (box.letter, box.stock)),
+    stocks: Map.of(boxes, box => (box.letter, screen.line_in(box, below_middle: 0))),
+    heaps: Map.of(boxes, box => (box.letter, screen.line_in(box, below_middle: 1))),
     roads: trails.map(trail => trail.name()).sorted(),
     sacks_near,
   }
@@ -100,8 +103,13 @@ fn Screen.outline(self, left: Int, top: Int) -> Outline {
 
   contents = @rows[top..top + height].flat_map(row => copy row[left..right])
   letter = contents.first_where(char => char is 'A'..='Z') else panic("a box has no letter")
-  stock = @rows[top + height / 2][left + 1..right].map(char => "{char}").join("")
-  Outline { left, top, right, bottom: top + height, letter, stock: stock.trim() }
+  Outline { left, top, right, bottom: top + height, letter }
+}
+
+fn Screen.line_in(self, box: Outline, below_middle: Int) -> Text {
+  y = (box.top + box.bottom) / 2 + below_middle
+  if y >= box.bottom { return "" }
+  @rows[y][box.left + 1..box.right].map(char => "{char}").join("").trim()
 }
 
 fn Trail.name(self) -> Text { "{@from}{@to}" }
