@@ -35,6 +35,36 @@ pub fn fewest_moves(roads: [Road], sacks: [Int], max_moves: Size) -> Size? {
   none
 }
 
+pub data Position { sacks: List<Int>, move_count: Size = 0, last_giver: Size? = none }
+
+// One map in play. Undo works by keeping every position, of which the last is the present one.
+pub data Table { roads: List<Road>, positions: List<Position> }
+
+pub fn Table.new(roads: [Road], sacks: [Int]) -> Table {
+  Table { roads, positions: [Position { sacks }] }
+}
+
+pub fn Table.present(self) -> Position { @positions[@positions.size - 1] }
+
+pub fn Table.is_solved(self) -> Bool { nobody_is_short(@present().sacks) }
+
+pub fn Table.give(edit self, giver: Size) {
+  if @is_solved() { return }
+  before = @present()
+  sacks = after_giving(@roads, before.sacks, giver)
+  @positions.push(Position { sacks, move_count: before.move_count + 1, last_giver: giver })
+}
+
+pub fn Table.restart(edit self) {
+  if @present().move_count > 0 { @positions.push(@positions[0]) }
+}
+
+pub fn Table.undo(edit self) { @positions.truncate(max(@positions.size - 1, 1)) }
+
+pub fn in_words(held: Int) -> Text {
+  if held < 0 { "short {-held}" } else { "has {held}" }
+}
+
 // The villages are lettered in order.
 pub fn letter_of(village: Size) -> Char { "ABCDEFGHIJKL".char_list()[village] }
 

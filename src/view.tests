@@ -1,4 +1,5 @@
 // A Session runs the view with no terminal.
+import ./levels
 import ./model
 import ./reader { Lit }
 import ./rules { Road, Village }
@@ -168,4 +169,124 @@ test "after any keys, pressing the letters that the hints name solves the map" (
   }
 
   expect reader.read_map(screen).stocks.values().all(stock => stock.starts_with("has"))
+}
+
+// Random letters would seldom solve a map, so `follow_hint` asks for a hint and presses its letter.
+type Step = give(u8) | undo | backspace | restart | hint | follow_hint | enter | wait
+type Steps = List<Step> where it.size <= 40
+
+// Plays the real view and the model side by side.
+type Trial {
+  seed: u64,
+  level: Int,
+  app: App,
+  session: ui.Session,
+  table: model.Table,
+  shows_hint: Bool = false,
+}
+
+fn table_for(seed: u64, level: Int) -> model.Table {
+  puzzle = levels.deal(seed, level).puzzle
+  model.Table.new(puzzle.roads, puzzle.sacks)
+}
+
+fn Trial.press(edit self, keys: Str) -> Frame {
+  @session.send_keys(keys)
+  render_frame(edit @session, edit @app)
+}
+
+// Returns the screen after the step.
+fn Trial.take_step(edit self, step: Step) -> Frame {
+  before = @table.present()
+  match step {
+    :give(choice) => {
+      giver = choice % before.sacks.size
+      @table.give(giver)
+      @shows_hint = false
+      @press("{model.letter_of(giver).lower_ascii()}")
+    }
+    :undo | :backspace => {
+      @table.undo()
+      @shows_hint = false
+      @press(if step is :undo { "u" } else { "\x7f" })
+    }
+    :restart => {
+      @table.restart()
+      if before.move_count > 0 { @shows_hint = false }
+      @press("r")
+    }
+    :hint => {
+      @shows_hint = not @table.is_solved()
+      @press("?")
+    }
+    :follow_hint => {
+      frame = @take_step(:hint)
+      if hinted_village(frame.text()) is some(giver) { @take_step(:give(u8(giver))) } else { frame }
+    }
+    :enter => {
+      if @table.is_solved() {
+        @level += 1
+        @table = table_for(@seed, @level)
+      }
+
+      @press("\r")
+    }
+    :wait => {
+      @session.advance(travel_time / 2)
+      @press("")
+    }
+  }
+}
+
+fn Trial.expect_agreement(self, frame: Frame) {
+  (screen, present) = (frame.text(), @table.present())
+  seen = reader.read_map(screen)
+  expect seen.roads == model.road_names(@table.roads)
+  expect seen.stocks.size == present.sacks.size
+  for village, held in present.sacks {
+    expect seen.stocks[model.letter_of(village)] == model.in_words(held)
+  }
+
+  expect screen.contains("Level {@level}   Moves {present.move_count}   Par ")
+  expect screen.contains("Nobody is short!") == @table.is_solved()
+
+  hinted = hinted_village(screen)
+  last_giver = if @shows_hint { none } else { present.last_giver }
+  expect (hinted is not none) == @shows_hint
+  for (color, village) in [(tui.Color.cyan, hinted), (tui.Color.yellow, last_giver)] {
+    expect reader.read_lit(frame, color)
+      == (village.map(at => lit_around(@table.roads, at)) else Lit {})
+  }
+}
+
+fn play_beside_model(seed: u64, level: Int, steps: [Step]) -> Trial {
+  var trial = Trial {
+    seed,
+    level,
+    app: App.new(seed, level),
+    session: ui.Session.new((80, 24)),
+    table: table_for(seed, level),
+  }
+
+  for step in steps {
+    frame = trial.take_step(step)
+    trial.expect_agreement(frame)
+  }
+
+  trial
+}
+
+test "after every key, the screen agrees with a plain list of positions" (
+  seed: u64,
+  level: u8,
+  steps: Steps,
+) {
+  _ = play_beside_model(seed, 1 + level % 11, steps)
+}
+
+test "it still agrees through several maps, with restarts and undos around each win" {
+  one_map: List<Step> = [:give(1), :restart, :give(2), :hint, :restart, :undo, :undo, :undo, :undo]
+    + List.filled(4, Step.follow_hint)
+    + [:give(0), :restart, :enter, :undo, :undo, :follow_hint, :enter, :undo]
+  expect play_beside_model(each(2, 3), 1, one_map + one_map + one_map).level == 4
 }
