@@ -12,7 +12,8 @@ const grain_color: tui.Color = :yellow
 const travel_time = 300ms
 const frame_time = 25ms
 
-// The heading, the message, the list of keys, and a blank row on each side of the map.
+// The heading, the message, the list of keys, and a blank row on each side of the map. The list of
+// keys would wrap if it were wider than the narrowest map, so keep its words short.
 const rows_around_map = 5
 
 // This runs again after every key, so it changes the state only inside a handler.
@@ -32,7 +33,7 @@ fn handle_keys(edit app: App) {
   }
 
   if app.game.is_solved() {
-    if ui.is_pressed(:enter, help: "next map") { app.advance() }
+    if ui.is_pressed(:enter, help: "next") { app.advance() }
   } else if ui.is_pressed(:char('?'), help: "hint") {
     app.ask_for_hint()
   }

@@ -144,6 +144,33 @@ test "a terminal that's too small is told just the size that it needs" {
   expect reader.read_map(screen_after("", 10, (63, 18))).stocks.size == 12
 }
 
+test "the size that's asked for is enough from the first move to the last, and no less would do" {
+  level = each(1..=10)
+  words = screen_after("", level, (30, 10)).words().list()
+  by = words.find("by") else panic("it doesn't ask for a size")
+  (some(columns), some(rows)) =
+    (words[by - 1].to_int(), words[by + 1].to_int()) else panic("the size isn't two numbers")
+  expect reader.read_map(screen_after("", level, (columns - 1, rows))).stocks.is_empty()
+  expect reader.read_map(screen_after("", level, (columns, rows - 1))).stocks.is_empty()
+
+  var app = App.new(1, level), session = ui.Session.new((columns, rows))
+  roads = model.road_names(app.game.puzzle.roads)
+  while app.game.hint() is some(hint) {
+    for key in ['?', model.letter_of(hint.giver)] {
+      session.send_keys("{key}")
+      expect reader.read_map(render(edit session, edit app)).roads == roads
+    }
+  }
+}
+
+test "the keys still work while the terminal is too small" {
+  var app = App.new(1, 1), session = ui.Session.new((20, 6))
+  session.send_keys("bcub")
+  expect reader.read_map(render(edit session, edit app)).stocks.is_empty()
+  session.resize((80, 24))
+  expect render(edit session, edit app) == screen_after("bb")
+}
+
 test "a screen of any size can be drawn" (columns: u8, rows: u8) {
   _ = screen_after("a?", 5, (Int(columns), Int(rows)))
 }
