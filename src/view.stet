@@ -18,12 +18,17 @@ const rows_around_map = 5
 
 // This runs again after every key, so it changes the state only inside a handler.
 pub fn show(edit app: App) {
-  heading(app)
-  lit = spotlight(app, ui.elapsed())
-  if lit?.traveled is not none { _ = ui.every("travel", frame_time) }
-  ui.column(padding: (0, 1), () => ui.canvas((edit frame) => draw_map(edit frame, app, lit)))
-  message(app)
-  ui.key_help()
+  ui.with_size((columns, rows) => {
+    // This takes its room first, since a very small terminal has none for the rest.
+    ask_for_room(app, columns, rows)
+    ui.column(height: :fill, () => {
+      heading(app)
+      show_map(app)
+      message(app)
+      ui.key_help()
+    })
+  })
+
   handle_keys(edit app)
 }
 
@@ -60,11 +65,20 @@ fn heading(app: App) {
   })
 }
 
-fn draw_map(edit frame: Frame, app: App, lit: Spotlight?) {
-  if picture.draw(edit frame, app.layout, app.game.sacks, lit) { return }
-  (columns, rows) = picture.smallest_size(app.layout)
-  frame.put(0, 0, "Enlarge the terminal to", Style {})
-  frame.put(0, 1, "{columns} by {rows + rows_around_map} to see this map.", Style {})
+fn ask_for_room(app: App, columns: Size, rows: Size) {
+  (needed_columns, map_rows) = picture.smallest_size(app.layout)
+  needed_rows = map_rows + rows_around_map
+  if columns < needed_columns or rows < needed_rows {
+    ui.text("Enlarge the terminal to {needed_columns} by {needed_rows} to see this map.")
+  }
+}
+
+fn show_map(app: App) {
+  lit = spotlight(app, ui.elapsed())
+  if lit?.traveled is not none { _ = ui.every("travel", frame_time) }
+  ui.column(padding: (0, 1), () => ui.canvas((edit frame) => {
+    _ = picture.draw(edit frame, app.layout, app.game.sacks, lit)
+  }))
 }
 
 fn spotlight(app: App, now: Duration) -> Spotlight? {

@@ -144,6 +144,11 @@ test "a terminal that's too small is told just the size that it needs" {
   expect reader.read_map(screen_after("", 10, (63, 18))).stocks.size == 12
 }
 
+test "even a very small terminal is told the size that it needs" {
+  screen = screen_after(each("", "?"), 10, each((80, 1), (80, 5), (80, 6), (20, 6), (10, 8)))
+  expect screen.words().list().join(" ").contains("63 by 18")
+}
+
 test "the size that's asked for is enough from the first move to the last, and no less would do" {
   level = each(1..=10)
   words = screen_after("", level, (30, 10)).words().list()
@@ -173,6 +178,13 @@ test "the keys still work while the terminal is too small" {
 
 test "a screen of any size can be drawn" (columns: u8, rows: u8) {
   _ = screen_after("a?", 5, (Int(columns), Int(rows)))
+}
+
+test "the whole map is shown or else a larger terminal is asked for, and never both" {
+  screen = screen_after(each("", "ad"), 1, (each(35..=42), each(11..=15)))
+  seen = reader.read_map(screen)
+  expect (seen.stocks.size, seen.roads.size)
+    == if screen.contains("Enlarge") { (0, 0) } else { (4, 3) }
 }
 
 test "after any keys, pressing the letters that the hints name solves the map" (
