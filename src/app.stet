@@ -23,6 +23,8 @@ pub type App {
   // A hint never outlasts the position that it was worked out for.
   claim if @hint is some(shown) { @game.hint() == shown }
 
+  claim every method { @seed == old @seed }
+
   // Nothing but going on to the next level changes the map.
   claim every method except [advance] {
     @level == old @level and @layout == old @layout and @game.puzzle == old @game.puzzle
@@ -45,6 +47,9 @@ spec fn positions_before(moves: [Int]) -> List<List<Int>> {
 }
 
 pub fn App.new(seed: u64, level: Level) -> App {
+  claim result.seed == seed and result.level == level
+  claim result.layout == levels.deal(seed, level).layout
+  claim result.game.puzzle == levels.deal(seed, level).puzzle
   claim result.game.moves.is_empty() and result.past().is_empty()
 
   dealt = levels.deal(seed, level)
@@ -105,5 +110,7 @@ pub fn App.ask_for_hint(edit self) {
 
 // Deals the next map, once this one is solved.
 pub fn App.advance(edit self) {
+  claim self == if (old @game).is_solved() { App.new(old @seed, old @level + 1) } else { old self }
+
   if @game.is_solved() { self = App.new(@seed, @level + 1) }
 }

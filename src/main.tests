@@ -3,6 +3,9 @@ import sockets { FakeSignals }
 import system { FakeEnv, FakeLog, FakeStdin, FakeStdout }
 import unix { FakeTerminal }
 import extra/tui
+import ./levels
+import ./model
+import ./reader
 
 with Env = FakeEnv.new(),
   Log = FakeLog.new(),
@@ -16,6 +19,22 @@ fn last_screen() -> Text {
   var screen = tui.Pane.new(80, 24, 0)
   _ = screen.push(Stdout.out.cut_bytes("\x1b[?1049l").0)
   screen.frame(0).text()
+}
+
+// Runs the program, types these keys and then quits, and returns the map that it showed last.
+fn map_after(arguments: List<Text>, keys: Str = "") -> reader.Seen {
+  Env.arguments = arguments
+  Stdout.out.clear()
+  Stdin.after(1s, keys)
+  Stdin.after(2s, "q")
+  expect main() == 0
+  reader.read_map(last_screen())
+}
+
+fn is_start_of(seen: reader.Seen, seed: u64, level: Int) -> Bool {
+  puzzle = levels.deal(seed, level).puzzle
+  seen.roads == model.road_names(puzzle.roads)
+    and seen.stocks.values() == puzzle.sacks.map(held => model.in_words(held))
 }
 
 test "q quits, and the terminal is put back" {
@@ -52,8 +71,26 @@ test "--level chooses where to start" {
   expect main() == 0 and last_screen().contains("Level 7")
 }
 
-test "there's no level 0" {
+test "--seed chooses the map" {
   run_as_written()
-  Env.arguments = ["--level", "0"]
+  (seed, level) = (each(0, 42, u64.max_value()), each(10, 1_000_000))
+  expect is_start_of(map_after(["--seed", "{seed}", "--level", "{level}"]), seed, level)
+}
+
+test "the seed carries on to the next map" {
+  run_as_written()
+  expect is_start_of(map_after(["--seed", "1"], "ad\r"), seed: 1, level: 2)
+}
+
+test "without --seed, each run has its own map" {
+  run_as_written()
+  first = map_after(["--level", "10"])
+  second = map_after(["--level", "10"])
+  expect first.stocks.size == 12 and second.stocks.size == 12 and first != second
+}
+
+test "there's no level 0, and no starting past level 1,000,000" {
+  run_as_written()
+  Env.arguments = ["--level", each("0", "1000001")]
   expect main() == 2
 }
