@@ -27,6 +27,17 @@ table difficulty(level: Level) -> Difficulty {
   else => rung((5, 3), villages: 12, loops: 8, spare: 0, par: 12)
 }
 
+// A later level is never smaller, less tangled, better stocked or quicker to solve, and each of the
+// first ten takes longer than the one before.
+pub proof fn levels_get_harder(earlier: Level, later: Level) {
+  require earlier < later
+
+  spec (easy, hard) = (difficulty(earlier), difficulty(later))
+  claim hard.shape.villages >= easy.shape.villages and hard.shape.loops >= easy.shape.loops
+  claim hard.spare <= easy.spare
+  claim if earlier < 10 { hard.par > easy.par } else { hard == easy }
+}
+
 // Larger piles and debts make a map look daunting without making it more interesting.
 const max_starting_sacks = 6
 
@@ -36,6 +47,16 @@ pub data Deal { layout: Layout, puzzle: Puzzle }
 pub fn deal(seed: u64, level: Level) -> Deal {
   // The roads that are drawn are the roads that are played on.
   claim result.layout.roads == result.puzzle.roads
+
+  // The map is just as hard as its level says.
+  claim result.puzzle.par == difficulty(level).par
+  claim result.puzzle.sacks.size == difficulty(level).shape.villages
+  claim result.puzzle.sacks.sum() == difficulty(level).spare
+
+  // These limits are written out, so that they don't follow a change to the code's own. The
+  // villages' keys are a to l, clear of q, r and u.
+  claim every held in result.puzzle.sacks { -6 <= held <= 6 }
+  claim result.puzzle.sacks.size <= 12
 
   wanted = difficulty(level)
   var rng = random.stream(seed, level)
@@ -53,6 +74,7 @@ pub fn deal(seed: u64, level: Level) -> Deal {
 // Starts with nobody short, and plays backward.
 fn scrambled_sacks(roads: [Road], wanted: Difficulty, edit rng: Rng) -> List<Int> {
   require roads.all(road => max(road.from, road.to) < wanted.shape.villages)
+  claim result.size == wanted.shape.villages and result.sum() == wanted.spare
 
   count = wanted.shape.villages
   var sacks = List.filled(count, 0)

@@ -16,6 +16,15 @@ test "the first map is small and roomy, and the tenth is tangled with nothing to
   expect (tenth.sacks.size, loops_in(tenth), tenth.sacks.sum()) == (12, 8, 0)
 }
 
+test "a map has its level's loops, and nobody starts with or short of more than 6 sacks" (
+  seed: u64,
+) {
+  level = each(1..=11)
+  puzzle = deal(seed, level).puzzle
+  expect loops_in(puzzle) == [0, 1, 2, 3, 3, 4, 5, 6, 7, 8, 8][level - 1]
+  expect puzzle.sacks.all(held => -6 <= held <= 6)
+}
+
 test "a seed repeats its maps, and other seeds and levels have others" {
   expect deal(1, 10) == deal(1, 10)
   expect deal(1, 10) != deal(2, 10) and deal(1, 10) != deal(1, 11)

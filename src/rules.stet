@@ -75,6 +75,8 @@ pub fn take_back(roads: [Road], edit sacks: List<Int>, giver: Village) {
     sacks[village] == (old sacks)[village] - gain(roads, giver, village)
   }
 
+  claim sacks.sum() == (old sacks).sum()
+
   for road in roads {
     if road.other_end(giver) is some(neighbor) {
       sacks[neighbor] -= 1
