@@ -18,6 +18,7 @@ pub type App {
   abandoned: List<Game> = [],
 }
   claim @layout.roads == @game.puzzle.roads
+  claim @layout.sites.size == @game.sacks.size and atlas.is_clear(@layout)
   claim every attempt in @abandoned { attempt.puzzle == @game.puzzle }
 
   // A hint never outlasts the position that it was worked out for.

@@ -45,8 +45,9 @@ pub data Deal { layout: Layout, puzzle: Puzzle }
 
 // The same seed and level always give the same map.
 pub fn deal(seed: u64, level: Level) -> Deal {
-  // The roads that are drawn are the roads that are played on.
+  // The villages and roads that are drawn are the ones that are played on.
   claim result.layout.roads == result.puzzle.roads
+  claim result.layout.sites.size == result.puzzle.sacks.size and atlas.is_clear(result.layout)
 
   // The map is just as hard as its level says.
   claim result.puzzle.par == difficulty(level).par
