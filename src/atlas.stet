@@ -8,11 +8,14 @@ import ./rules { Road, Village }
 
 pub data Site { column: Size, row: Size }
 
+// The picture shares out its spare room among the gaps, so there has to be one each way.
+pub type GridSide = Size where it >= 2
+
 // `loops` is the number of roads beyond those needed to connect the villages.
-pub data Shape { columns: Size, rows: Size, villages: Size, loops: Size }
+pub data Shape { columns: GridSide, rows: GridSide, villages: Size, loops: Size }
 
 // The sites are in reading order, and each road runs from the earlier village to the later.
-pub data Layout { columns: Size, rows: Size, sites: List<Site>, roads: List<Road> }
+pub data Layout { columns: GridSide, rows: GridSide, sites: List<Site>, roads: List<Road> }
 
 // Says that the layout can be drawn with no doubt about which villages a road joins.
 pub spec fn is_clear(layout: Layout) -> Bool {

@@ -1,6 +1,6 @@
 // How the maps get harder, and dealing one.
 import random { Rng }
-import ./atlas { Layout, Shape }
+import ./atlas { GridSide, Layout, Shape }
 import ./game { Puzzle }
 import ./rules { Road }
 
@@ -9,7 +9,13 @@ pub type Level = Int where it >= 1
 // `spare` is the grain that's left over once every shortage is met.
 data Difficulty { shape: Shape, spare: Size, par: Size }
 
-fn rung(grid: (Size, Size), villages: Size, loops: Size, spare: Size, par: Size) -> Difficulty {
+fn rung(
+  grid: (GridSide, GridSide),
+  villages: Size,
+  loops: Size,
+  spare: Size,
+  par: Size,
+) -> Difficulty {
   Difficulty { shape: Shape { columns: grid.0, rows: grid.1, villages, loops }, spare, par }
 }
 

@@ -3,6 +3,8 @@ import extra/tui { Color, Frame, Style }
 import ./atlas { Layout, Site }
 import ./rules { Road, Village }
 
+part proofs/picture
+
 // A village to pick out, along with its roads. With `traveled`, a sack is drawn that far along
 // each.
 pub data Spotlight { village: Village, color: Color, traveled: Percent? = none }
@@ -28,6 +30,8 @@ pub fn smallest_size(layout: Layout) -> (Int, Int) { extent(layout, small_box, s
 
 // Draws the map as large as it will go. Returns false, and draws nothing, if it doesn't all fit.
 pub fn draw(edit frame: Frame, layout: Layout, sacks: [Int], spotlight: Spotlight?) -> Bool {
+  proved require atlas.is_clear(layout) and layout.sites.size == sacks.size
+
   placement = place(layout, frame) else return false
   for village, site in layout.sites {
     border = if spotlight is some(lit) and lit.village == village {
@@ -59,6 +63,10 @@ fn extent(layout: Layout, box: BoxSize, gap: Int) -> (Int, Int) {
 }
 
 fn place(layout: Layout, frame: Frame) -> Placement? {
+  claim (result is not none)
+    == (frame.columns >= smallest_size(layout).0 and frame.rows >= smallest_size(layout).1)
+  claim if result is some(placement) { is_sound(placement) and is_within(placement, layout, frame) }
+
   place_boxes(layout, frame, large_box, shortest_road_between_large_boxes)
     else place_boxes(layout, frame, small_box, shortest_road)
 }
