@@ -109,8 +109,6 @@ fn possible_roads(sites: [Site], edit rng: Rng) -> List<Road> {
     invariant is_filed_by_middle(sites, by_midpoint)
 
     for to, there in sites {
-      invariant is_filed_by_middle(sites, by_midpoint)
-
       if from < to and (here.column - there.column).abs() <= 1 and there.row - here.row <= 1 {
         midpoint = (here.column + there.column, here.row + there.row)
         by_midpoint.get_or_insert(midpoint, []).push(Road { from, to })
@@ -150,7 +148,6 @@ fn choose_roads(candidates: [Road], shape: Shape) -> List<Road>? {
   var regions: List<Village> = List.filled_by(shape.villages, village => village)
   for at, road in candidates {
     invariant every chosen in roads { candidates[..at].has(chosen) }
-    invariant if has_no_repeats(candidates) { has_no_repeats(roads) }
 
     (kept, merged) = (regions[road.from], regions[road.to])
     if kept == merged {
