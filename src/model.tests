@@ -38,10 +38,10 @@ pub fn fewest_moves(roads: [Road], sacks: [Int], max_moves: Size) -> Size? {
 pub data Position { sacks: List<Int>, move_count: Size = 0, last_giver: Size? = none }
 
 // One map in play. Undo works by keeping every position, of which the last is the present one.
-pub data Table { roads: List<Road>, positions: List<Position> }
+pub data Table { roads: List<Road>, par: Size, positions: List<Position> }
 
-pub fn Table.new(roads: [Road], sacks: [Int]) -> Table {
-  Table { roads, positions: [Position { sacks }] }
+pub fn Table.new(roads: [Road], sacks: [Int], par: Size) -> Table {
+  Table { roads, par, positions: [Position { sacks }] }
 }
 
 pub fn Table.present(self) -> Position { @positions[@positions.size - 1] }

@@ -74,6 +74,12 @@ test "a sack travels away from the giver down each road, and then the screen res
   expect session.next_timeout() is none
 }
 
+test "no sack travels after an undo or a restart" {
+  var app = App.new(1, 1), session = ui.Session.new((80, 24))
+  session.send_keys(each("cbu", "cbr", "cbru"))
+  expect reader.read_map(render_now(edit session, edit app)).sacks_near.is_empty()
+}
+
 test "a letter that's on no village does nothing" { expect screen_after("ez") == screen_after("") }
 
 test "the puzzle is solved when nobody is short, and is judged against par" {
@@ -226,7 +232,7 @@ type Trial {
 
 fn table_for(seed: u64, level: Int) -> model.Table {
   puzzle = levels.deal(seed, level).puzzle
-  model.Table.new(puzzle.roads, puzzle.sacks)
+  model.Table.new(puzzle.roads, puzzle.sacks, puzzle.par)
 }
 
 fn Trial.press(edit self, keys: Str) -> Frame {
@@ -277,6 +283,26 @@ fn Trial.take_step(edit self, step: Step) -> Frame {
   }
 }
 
+fn Trial.expected_message(self) -> Text {
+  present = @table.present()
+  if @shows_hint {
+    // The model has no solver, and `Game.hint` is proved.
+    hint = @app.game.hint() else panic("there's no hint")
+    distance = hint.moves_left.with_noun("move", "moves")
+    return "let {model.letter_of(hint.giver)} give. The best finish from here takes {distance}."
+  }
+
+  if @table.is_solved() {
+    over = present.move_count - @table.par
+    return if over == 0 { "You made par" } else { "was {over.with_noun("move", "moves")} over par" }
+  }
+
+  giver = present.last_giver else return "Leave nobody short."
+  sent = model.roads_from(@table.roads, giver).size.with_noun("sack", "sacks")
+  short = present.sacks.count(held => held < 0).with_noun("village is", "villages are")
+  "{model.letter_of(giver)} gave {sent}. {short} short."
+}
+
 fn Trial.expect_agreement(self, frame: Frame) {
   (screen, present) = (frame.text(), @table.present())
   seen = reader.read_map(screen)
@@ -286,8 +312,9 @@ fn Trial.expect_agreement(self, frame: Frame) {
     expect seen.stocks[model.letter_of(village)] == model.in_words(held)
   }
 
-  expect screen.contains("Level {@level}   Moves {present.move_count}   Par ")
+  expect screen.contains("Level {@level}   Moves {present.move_count}   Par {@table.par}\n")
   expect screen.contains("Nobody is short!") == @table.is_solved()
+  expect screen.contains(@expected_message())
 
   hinted = hinted_village(screen)
   last_giver = if @shows_hint { none } else { present.last_giver }
@@ -328,4 +355,11 @@ test "it still agrees through several maps, with restarts and undos around each 
     + List.filled(4, Step.follow_hint)
     + [:give(0), :restart, :enter, :undo, :undo, :follow_hint, :enter, :undo]
   expect play_beside_model(each(2, 3), 1, one_map + one_map + one_map).level == 4
+}
+
+// Canceling A's moves takes a hint for each of the others.
+test "it still agrees on the largest map, when every village gives and the others clean up after A" {
+  everyone = List.filled_by(12, village => Step.give(u8(village)))
+  steps = everyone + List.filled(3, Step.give(0)) + List.filled(45, Step.follow_hint)
+  expect play_beside_model(1, 10, steps).table.is_solved()
 }
