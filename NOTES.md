@@ -13,6 +13,8 @@
 
 ## Other rules
 - A hint names a move and doesn't make it. Hints cost nothing, and an undone move doesn't count against par.
+- The hinted village and its roads are lit in cyan. With no hint showing, the last giver and its roads are lit in yellow.
+- A large box also has a dot for each sack, or a ring for each that's missing, if there are 7 or fewer.
 - A solved map ignores the villages' keys until an undo or a restart.
 - Letters work with or without Shift.
 - Levels go on after the tenth, with new maps that are just as hard. `--level` takes 1 to 1,000,000.

@@ -26,19 +26,29 @@ It needs a UTF-8 terminal. Every map fits in 80 by 24.
 | q | Quits |
 
 ## What's proved
-These hold for every map and position, in any call that doesn't run out of memory or overflow a 64-bit count.
+These hold for every seed, map and position, in any call that returns. So they leave out running out of memory, overflowing a 64-bit count, and a dealer that never finds a map.
 
-- Giving sends one sack down each of the giver's roads. No grain appears or vanishes, and only the giver loses any.
+- Giving sends one sack down each of the giver's roads. No grain appears or vanishes, and only the giver loses any. A village can always give, until the map is solved.
 - Every puzzle starts with a shortage, and can be solved in exactly par moves. No sequence of moves solves it in fewer.
-- An unsolved position always has a hint, whatever moves led to it. Following hints solves the puzzle, in the fewest moves possible from there.
-- Undoing a move puts the game back exactly as it was.
+- An unsolved position always has a hint, whatever moves led to it. Following hints solves the puzzle, in the fewest moves possible from there. The hint that's kept for the screen is always the one for the present position.
+- A restart goes back to the start of the same map. After any mix of moves, restarts, hints and undos, each undo takes back the latest move or restart that still stands, and puts the sacks and the moves back exactly as they were. It stops only at the map's start.
+- A map depends only on the seed and the level. The game goes on only from a solved map, to the next level with the same seed.
+- A map has its level's villages, spare grain and par. It has 12 villages at most, and none starts with more than 6 sacks or more than 6 short. Par rises at each level up to the tenth, and no later level has fewer villages or more to spare.
+- The villages and roads that are handed to the screen are the ones that are played on. At any terminal size that fits the map, each village gets a box that's wholly in the map's area and clear of the others. Each road gets a route from one of its villages to the other, which touches no third box and crosses no other road.
+
+The proofs stop at the screen and the keyboard. They say where the boxes and roads belong, but not that they're drawn there, and what each action does, but not which key calls it.
 
 ## What's only tested
-- The screen and the keys. A test traces the roads back from the drawn text, for random maps and terminal sizes, and compares them and the villages' numbers with the puzzle's.
-- Restarting, undoing a restart, and going on to the next level.
-- That the dealer finds a map, and that it's connected, has no crossing roads, and is as hard as its level says. The dealer tries random maps until the solver accepts one.
+- What's drawn. Tests trace the roads back from the screen's text, for random maps and terminal sizes, with and without a hint or a traveling sack. Others read which village and roads are lit, and the dots and rings in a large box.
+- The keys and the words. Random runs of keys on random maps are played beside a plain model. After every key, the roads, the sacks, the score, the message and the lit village have to agree.
+- That the terminal size which it asks for is the right one, and that every level fits 80 by 24.
+- That `--seed` and `--level` choose the map, and that two runs without a seed get different maps.
+- That the dealer finds a map, and that it's connected and has its level's loops. The dealer tries random maps until the solver accepts one.
 
 Par is also compared with a brute-force search on levels 1 to 7. test/run.stet plays the built program through ten maps and a mess of 10,000 moves.
+
+## What's checked as it runs
+Nothing is proved about panics. An index or a count that the compiler couldn't show to be in range is checked where it's used. If one fails while a key is handled, the game goes back to how it was before that key.
 
 ## Where things are
 | File in src/ | What it has |
@@ -46,7 +56,8 @@ Par is also compared with a brute-force search on levels 1 to 7. test/run.stet p
 | rules.stet | The move, and what counts as a solution |
 | solver.stet | The fewest moves from a position |
 | game.stet | A puzzle and its par, undo and hints |
-| proofs/ | The lemmas for the solver and the game |
+| proofs/ | The lemmas for the solver and the game, and the claims about undo and where roads run |
 | atlas.stet, levels.stet | Random road maps, and the table of difficulty |
 | app.stet | The level, the hint on show, and restarts |
 | picture.stet, view.stet, main.stet | Drawing the map, the screen and its keys, and starting up |
+| model.tests, reader.tests | For the tests: a plain version of the game, and a reader of screens |
