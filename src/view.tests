@@ -174,6 +174,10 @@ test "the size that's asked for is enough from the first move to the last, and n
   }
 }
 
+test "a narrow terminal gets all of a hint's count" {
+  expect screen_after("aaa?", 5, each((80, 24), (52, 18))).contains(" 27 moves")
+}
+
 test "the keys still work while the terminal is too small" {
   var app = App.new(1, 1), session = ui.Session.new((20, 6))
   session.send_keys("bcub")
