@@ -178,6 +178,17 @@ test "a narrow terminal gets all of a hint's count" {
   expect screen_after("aaa?", 5, each((80, 24), (52, 18))).contains(" 27 moves")
 }
 
+// It takes 8 columns to write a size.
+test "a terminal that's too small shows the whole size that it needs, and no other number" {
+  var app = App.new(1, 10), session = ui.Session.new((80, 24))
+  session.send_keys(each("", "aaa?"))
+  rows = each(1, 2, 3, 5, 17)
+  for columns in 8..=80 {
+    session.resize((columns, rows))
+    expect render(edit session, edit app).words().filter(word => word[0].is_digit()) == ["63", "18"]
+  }
+}
+
 test "the keys still work while the terminal is too small" {
   var app = App.new(1, 1), session = ui.Session.new((20, 6))
   session.send_keys("bcub")
@@ -366,4 +377,43 @@ test "it still agrees on the largest map, when every village gives and the other
   everyone = List.filled_by(12, village => Step.give(u8(village)))
   steps = everyone + List.filled(3, Step.give(0)) + List.filled(45, Step.follow_hint)
   expect play_beside_model(1, 10, steps).table.is_solved()
+}
+
+// What a message tells, however it's worded: its opening, its numbers and the villages it names.
+fn facts_in(message: Str) -> List<Text> {
+  words = message.words().map(word => "{word}")
+  words[..2] + words.filter(word => word[0].is_digit() or word.size == 1 and word[0] is 'A'..='L')
+}
+
+// The model has checked the words at 80 by 24, so that screen says what the others have to tell.
+fn Trial.expect_whole_words_at_every_width(edit self) {
+  wide = @press("").text().lines().map(line => "{line}")
+  score = wide[0].trim_prefix("Grain for Every Village").trim()
+  (narrowest, map_rows) = picture.smallest_size(@app.layout)
+  rows = map_rows + rows_around_map
+  for columns in narrowest..=80 {
+    @session.resize((columns, rows))
+    screen = @press("").text()
+    lines = screen.lines()
+    expect lines[0].ends_with(score)
+    expect lines[rows - 2].ends_with(".") and facts_in(lines[rows - 2]) == facts_in(wide[22])
+    expect lines[rows - 1] == wide[23]
+  }
+}
+
+test "wherever the map fits, the score, the message and the keys are whole" (
+  seed: u64,
+  level: u8,
+  steps: Steps,
+) {
+  var trial = play_beside_model(seed, 1 + level % 11, steps)
+  trial.expect_whole_words_at_every_width()
+}
+
+// Random steps seldom win, and never run up a long number. When all four give, nothing changes.
+test "each kind of message is whole on the narrowest map, even with a number in the thousands" {
+  wasted = "bcad".repeat(250)
+  var trial = play_beside_model(1, 1, [])
+  _ = trial.press(each("", "b", "?", "ad", "aad", "{"a".repeat(1000)}?", "{wasted}ad"))
+  trial.expect_whole_words_at_every_width()
 }
