@@ -19,6 +19,7 @@
 - Letters work with or without Shift.
 - Levels go on after the tenth, with new maps that are just as hard. `--level` takes 1 to 1,000,000.
 - Each level has a fixed par, and no village starts with more than 6 sacks, or more than 6 short.
-- If the terminal is too small for the whole map, it shows the size that it needs and no part of the map. The keys still work.
+- If the terminal is too small for the whole map, it shows just the size that it needs and the list of keys. The keys still work.
+- A message that's too long for the terminal is worded more briefly, with the same numbers and villages.
 - A number too long for "has" or "short" to fit beside it is shown alone, with a minus sign for a shortage.
 - Nothing is saved between runs.

@@ -2,7 +2,7 @@
 import extra/term_ui as ui
 import extra/tui { Frame, Style }
 import ./app { App }
-import ./game { Game }
+import ./game { Game, Hint }
 import ./picture { Percent, Spotlight, letter }
 
 const hint_color: tui.Color = :cyan
@@ -19,14 +19,18 @@ const rows_around_map = 5
 // This runs again after every key, so it changes the state only inside a handler.
 pub fn show(edit app: App) {
   ui.with_size((columns, rows) => {
-    // This takes its room first, since a very small terminal has none for the rest.
-    ask_for_room(app, columns, rows)
-    ui.column(height: :fill, () => {
+    (needed_columns, map_rows) = picture.smallest_size(app.layout)
+    needed_rows = map_rows + rows_around_map
+    if columns < needed_columns or rows < needed_rows {
+      ask_for_room("{needed_columns} by {needed_rows}", columns)
+    } else {
       heading(app)
       show_map(app)
-      message(app)
-      ui.key_help()
-    })
+      message(app, columns)
+    }
+
+    // With no row of its own, this would put an ellipsis over the end of the request for room.
+    if rows > 1 { ui.key_help() }
   })
 
   handle_keys(edit app)
@@ -65,12 +69,15 @@ fn heading(app: App) {
   })
 }
 
-fn ask_for_room(app: App, columns: Size, rows: Size) {
-  (needed_columns, map_rows) = picture.smallest_size(app.layout)
-  needed_rows = map_rows + rows_around_map
-  if columns < needed_columns or rows < needed_rows {
-    ui.text("Enlarge the terminal to {needed_columns} by {needed_rows} to see this map.")
-  }
+// Words that are cut off can mislead, as when "27 moves" becomes "2…". So anything that may not fit
+// has several wordings, the longest first, and this picks one for a row of this width.
+fn fitted(wordings: [Text], columns: Size) -> Text {
+  wordings.first_where(wording => wording.char_count() <= columns) else wordings[wordings.size - 1]
+}
+
+fn ask_for_room(size: Str, columns: Size) {
+  wordings = ["Enlarge the terminal to {size} to see this map.", "Enlarge to {size}", "{size}"]
+  ui.text(fitted(wordings, columns))
 }
 
 fn show_map(app: App) {
@@ -93,32 +100,48 @@ fn spotlight(app: App, now: Duration) -> Spotlight? {
   Spotlight { village: giver, color: grain_color, traveled }
 }
 
-fn message(app: App) {
-  if app.hint is some(hint) {
-    distance = hint.moves_left.with_noun("move", "moves")
-    text = "Hint: let {letter(hint.giver)} give. The best finish from here takes {distance}."
-    ui.label(text, style: Style { color: hint_color, bold: true })
+// The last wording of each message has to fit the narrowest map, which has 37 columns.
+fn message(app: App, columns: Size) {
+  (wordings, style) = if app.hint is some(hint) {
+    (advice(hint), Style { color: hint_color, bold: true })
   } else if app.game.is_solved() {
-    ui.label(verdict(app.game), style: Style { color: :green, bold: true })
+    (verdict(app.game), Style { color: :green, bold: true })
   } else {
-    ui.label(progress(app.game))
+    (progress(app.game), Style {})
   }
+
+  ui.label(fitted(wordings, columns), style: style)
 }
 
-fn verdict(game: Game) -> Text {
+fn advice(hint: Hint) -> List<Text> {
+  move = "Hint: let {letter(hint.giver)} give."
+  distance = hint.moves_left.with_noun("move", "moves")
+  ["{move} The best finish from here takes {distance}.", "{move} {distance} left."]
+}
+
+fn verdict(game: Game) -> List<Text> {
   extra = game.moves.size - game.puzzle.par
   if extra == 0 {
-    return "Nobody is short! You made par: it can't be done in fewer moves."
+    return [
+      "Nobody is short! You made par: it can't be done in fewer moves.",
+      "Nobody is short! You made par.",
+    ]
   }
 
-  "Nobody is short! That was {extra.with_noun("move", "moves")} over par. Press r to try again."
+  [
+    "Nobody is short! That was {extra.with_noun("move", "moves")} over par. Press r to try again.",
+    "Nobody is short! {extra.with_commas()} over par.",
+  ]
 }
 
-fn progress(game: Game) -> Text {
-  giver = game.moves.last()
-    else return "Leave nobody short. Press a village's letter to send a sack down all its roads."
+fn progress(game: Game) -> List<Text> {
+  giver = game.moves.last() else return [
+    "Leave nobody short. Press a village's letter to send a sack down all its roads.",
+    "Leave nobody short. Letters send a sack down each road.",
+    "Leave nobody short. Press a letter.",
+  ]
 
   sent = game.puzzle.roads.count(road => road.other_end(giver) is not none)
   short = game.sacks.count(held => held < 0).with_noun("village is", "villages are")
-  "{letter(giver)} gave {sent.with_noun("sack", "sacks")}. {short} short."
+  ["{letter(giver)} gave {sent.with_noun("sack", "sacks")}. {short} short."]
 }
