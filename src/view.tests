@@ -94,6 +94,10 @@ test "moves are counted against par, and u or Backspace takes one back" {
   expect screen_after("auuu") == screen_after("")
 }
 
+test "Backspace works on a terminal that sends it as Ctrl-H" {
+  expect screen_after("ab\x08") == screen_after("a")
+}
+
 test "r starts the same map again" {
   expect screen_after(each("r", "abr", "aadr", "a?r")) == screen_after("")
 }
@@ -136,6 +140,10 @@ test "a hint lights up the village that it names, and after a move the giver is 
 test "Enter deals the next map, but only once this one is solved" {
   expect screen_after("a\r") == screen_after("a")
   expect screen_after("ad\r").contains("Level 2   Moves 0   Par 3")
+}
+
+test "the keypad's Enter works under tmux, which sends it as a line feed" {
+  expect screen_after("ad\n") == screen_after("", level: 2)
 }
 
 test "every level fits 80 by 24" {
