@@ -146,6 +146,22 @@ test "the keypad's Enter works under tmux, which sends it as a line feed" {
   expect screen_after("ad\n") == screen_after("", level: 2)
 }
 
+// The key that a byte stands for, as the other tests send it, or nothing if it has no job.
+fn usual_form(byte: u8) -> Text {
+  match byte {
+    'a'..='l' | 'A'..='L' | 'r' | 'R' | 'u' | 'U' | '?' => "{Char(byte.lower_ascii())}"
+    0x08 | 0x7f => "u"
+    '\n' | '\r' => "\r"
+    else => ""
+  }
+}
+
+test "every byte that a key can send does that key's job, and no other" {
+  (keys, level) = each(("ab", 10), ("ad", 1))  // in play on the largest map, and solved
+  byte = u8(each(0..128))
+  expect screen_after("{keys}{Char(byte)}", level) == screen_after(keys + usual_form(byte), level)
+}
+
 test "every level fits 80 by 24" {
   level = each(1..=11)
   seen = reader.read_map(screen_after("", level))
