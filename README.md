@@ -40,7 +40,7 @@ The proofs stop at the screen and the keyboard. They say where the boxes and roa
 
 ## What's only tested
 - What's drawn. Tests trace the roads back from the screen's text, for random maps and terminal sizes, with and without a hint or a traveling sack. Others read which village and roads are lit, and the dots and rings in a large box.
-- The keys and the words. Random runs of keys on random maps are played beside a plain model. After every key, the roads, the sacks, the score, the message and the lit village have to agree.
+- The keys and the words. Random runs of keys on random maps are played beside a plain model. After every key, the roads, the sacks, the score, the message and the lit village have to agree. Every ASCII byte is also sent, and has to do its key's job or nothing.
 - That the terminal size which it asks for is the right one, and that every level fits 80 by 24. Wherever the map fits, the score and the message aren't cut off.
 - That `--seed` and `--level` choose the map, and that two runs without a seed get different maps.
 - That the dealer finds a map, and that it's connected and has its level's loops. The dealer tries random maps until the solver accepts one.

@@ -42,12 +42,12 @@ fn handle_keys(edit app: App) {
   }
 
   if app.game.is_solved() {
-    if ui.is_pressed(:enter, help: "next") { app.advance() }
+    if is_enter_pressed(help: "next") { app.advance() }
   } else if ui.is_pressed(:char('?'), help: "hint") {
     app.ask_for_hint()
   }
 
-  if is_letter_pressed('U', help: "undo") or ui.is_pressed(:backspace) { app.undo() }
+  if is_letter_pressed('U', help: "undo") or is_backspace_pressed() { app.undo() }
   if is_letter_pressed('R', help: "restart") { app.restart() }
   if is_letter_pressed('Q', help: "quit") { ui.quit() }
 }
@@ -55,6 +55,16 @@ fn handle_keys(edit app: App) {
 // The map shows capitals, so a letter works with or without Shift.
 fn is_letter_pressed(capital: Char, help: Str = "") -> Bool {
   ui.is_pressed(:char(capital.lower_ascii()), help: help) or ui.is_pressed(:char(capital))
+}
+
+// Under tmux, the keypad's Enter arrives as a line feed, which is Ctrl-J.
+fn is_enter_pressed(help: Str) -> Bool {
+  ui.is_pressed(:enter, help: help) or ui.is_pressed(:char('j'), mods: :ctrl)
+}
+
+// Some terminals send Backspace as Ctrl-H.
+fn is_backspace_pressed() -> Bool {
+  ui.is_pressed(:backspace) or ui.is_pressed(:char('h'), mods: :ctrl)
 }
 
 fn heading(app: App) {
