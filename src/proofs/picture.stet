@@ -61,7 +61,8 @@ pub proof fn a_road_touches_just_its_villages(
   }
 }
 
-// No road crosses another, or runs along it.
+// No two roads share a cell between their boxes. Two diagonals could still cross without sharing
+// one, and it's `atlas.is_clear` that rules that out.
 pub proof fn roads_share_no_cell(
   layout: Layout,
   frame: Frame,
