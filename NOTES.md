@@ -1,7 +1,8 @@
 # Notes
 
 ## Open questions about the spec
-- Does "undo is always available" reach back into the previous map? Here it doesn't. It takes back every move and restart on this map, even the winning move, and stops at the map's start.
+- Does "undo is always available" reach back into the previous map? Here it doesn't. It takes back every move and restart on this map, even the winning move, and stops at the map's start. So Enter can't be taken back, and without `--seed` the map that it leaves can't be played again. The alternative is for undo at a map's start to return to the solved map before it.
+- Should q ask first? Here it quits at once, and nothing is saved. It's next to a on the keyboard, so a slip loses the map in play, though `--level` returns to its level. The alternatives are to ask first, or to print the `--seed` and `--level` that deal the map again.
 
 ## Rules that must always hold
 1. Giving sends exactly one sack down each of the giver's roads, even into debt. No grain appears or vanishes.
