@@ -1,8 +1,7 @@
 # Notes
 
 ## Open questions about the spec
-- Does "undo is always available" reach back into the previous map? Here it doesn't. It takes back every move and restart on this map, even the winning move, and stops at the map's start. So Enter can't be taken back, and without `--seed` the map that it leaves can't be played again. The alternative is for undo at a map's start to return to the solved map before it.
-- Should q ask first? Here it quits at once, and nothing is saved. It's next to a on the keyboard, so a slip loses the map in play, though `--level` returns to its level. The alternatives are to ask first, or to print the `--seed` and `--level` that deal the map again.
+- Is a hint help if it's asked for while the terminal is too small to show it? Here it is, since the keys still work then, and enlarging the terminal would show it. The alternative is to count it only once it has been drawn.
 
 ## Rules that must always hold
 1. Giving sends exactly one sack down each of the giver's roads, even into debt. No grain appears or vanishes.
@@ -11,16 +10,26 @@
 4. Following hints always finishes the puzzle, whatever mess I've made.
 5. Undo is always available, and puts things back exactly as they were.
 6. I can see exactly which villages each road joins. The screen shows every road, and no others.
+7. From level 3 on, always letting a richest village give never makes par, however ties are broken.
+8. After p, par is in reach, and no move was taken back that could have stayed.
+9. A star means that I made par on that map with no help before it, and no map gives two.
 
 ## Other rules
-- A hint names a move and doesn't make it. Hints cost nothing, and an undone move doesn't count against par.
+- There are 4 sacks to spare on levels 1 to 3, 3 on levels 4 to 6, and 2 from level 7 on. Levels 1 and 2 needn't have a trap, and a seed's maps there don't change.
+- A hint names a move and doesn't make it. Neither a hint nor a move that was taken back counts against par.
+- Par is in reach when the moves made, plus the best finish from here, equal par. On an unsolved map, only a hint or p says whether it is.
+- p names the village whose move lost par. If par is in reach or made, it says so, and adds nothing to undo. Either way it clears any hint, and its message stays for as long as a hint would.
+- A hint offers p when par is out of reach, and so does the verdict on a map that's solved over par.
+- Help is any hint shown or any press of p. On a solved map, ? shows nothing and isn't help. Undo and restart take back neither help nor a star, and later help doesn't take a star away.
+- Undo takes back a whole p or restart at once, and stops at this map's start.
+- q quits at once, without asking.
 - The hinted village and its roads are lit in cyan. With no hint showing, the last giver and its roads are lit in yellow.
 - A large box also has a dot for each sack, or a ring for each that's missing, if there are 7 or fewer.
-- A solved map ignores the villages' keys until an undo or a restart.
+- A solved map ignores the villages' keys until an undo, a restart or a p that goes back.
 - Letters work with or without Shift. Ctrl-H counts as Backspace and Ctrl-J as Enter, since some terminals send those keys that way.
 - Levels go on after the tenth, with new maps that are just as hard. `--level` takes 1 to 1,000,000.
 - Each level has a fixed par, and no village starts with more than 6 sacks, or more than 6 short.
 - If the terminal is too small for the whole map, it shows just the size that it needs and the list of keys. The keys still work.
-- A message that's too long for the terminal is worded more briefly, with the same numbers and villages.
+- A score, a message or a list of keys that's too long for the terminal is written more briefly, with the same numbers, villages and keys.
 - A number too long for "has" or "short" to fit beside it is shown alone, with a minus sign for a shortage.
 - Nothing is saved between runs.
