@@ -35,6 +35,26 @@ pub fn fewest_moves(roads: [Road], sacks: [Int], max_moves: Size) -> Size? {
   none
 }
 
+// Follows a player who always picks a village with the most sacks, down every branch of each tie.
+pub fn richest_can_win(roads: [Road], sacks: [Int], max_moves: Size) -> Bool {
+  var reached = Set<List<Int>>()
+  reached.add(copy sacks)
+  for _ in 0..=max_moves {
+    if reached.any(position => nobody_is_short(position)) { return true }
+
+    var next = Set<List<Int>>()
+    for position in reached {
+      for giver, held in position {
+        if position.all(other => other <= held) { next.add(after_giving(roads, position, giver)) }
+      }
+    }
+
+    reached = next
+  }
+
+  false
+}
+
 pub data Position { sacks: List<Int>, move_count: Size = 0, last_giver: Size? = none }
 
 // One map in play. Undo works by keeping every position, of which the last is the present one.
