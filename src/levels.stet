@@ -3,10 +3,11 @@ import random { Rng }
 import ./atlas { GridSide, Layout, Shape }
 import ./game { Puzzle }
 import ./rules { Road }
+import ./trap
 
 pub type Level = Int where it >= 1
 
-// `spare` is the grain that's left over once every shortage is met.
+// `spare` is the grain that's left over once every shortage is met. A trap needs some.
 data Difficulty { shape: Shape, spare: Size, par: Size }
 
 fn rung(
@@ -23,14 +24,14 @@ fn rung(
 table difficulty(level: Level) -> Difficulty {
   1    => rung((3, 2), villages: 4, loops: 0, spare: 4, par: 2)
   2    => rung((3, 2), villages: 5, loops: 1, spare: 4, par: 3)
-  3    => rung((4, 2), villages: 6, loops: 2, spare: 3, par: 4)
+  3    => rung((4, 2), villages: 6, loops: 2, spare: 4, par: 4)
   4    => rung((4, 2), villages: 7, loops: 3, spare: 3, par: 5)
-  5    => rung((4, 3), villages: 8, loops: 3, spare: 2, par: 6)
-  6    => rung((4, 3), villages: 9, loops: 4, spare: 2, par: 7)
+  5    => rung((4, 3), villages: 8, loops: 3, spare: 3, par: 6)
+  6    => rung((4, 3), villages: 9, loops: 4, spare: 3, par: 7)
   7    => rung((5, 3), villages: 10, loops: 5, spare: 2, par: 8)
-  8    => rung((5, 3), villages: 11, loops: 6, spare: 1, par: 9)
-  9    => rung((5, 3), villages: 12, loops: 7, spare: 1, par: 10)
-  else => rung((5, 3), villages: 12, loops: 8, spare: 0, par: 12)
+  8    => rung((5, 3), villages: 11, loops: 6, spare: 2, par: 9)
+  9    => rung((5, 3), villages: 12, loops: 7, spare: 2, par: 10)
+  else => rung((5, 3), villages: 12, loops: 8, spare: 2, par: 12)
 }
 
 // A later level is never smaller, less tangled, better stocked or quicker to solve, and each of the
@@ -46,6 +47,8 @@ pub proof fn levels_get_harder(earlier: Level, later: Level) {
 
 // Larger piles and debts make a map look daunting without making it more interesting.
 const max_starting_sacks = 6
+
+const first_level_with_trap = 3
 
 pub data Deal { layout: Layout, puzzle: Puzzle }
 
@@ -65,6 +68,11 @@ pub fn deal(seed: u64, level: Level) -> Deal {
   claim every held in result.puzzle.sacks { -6 <= held <= 6 }
   claim result.puzzle.sacks.size <= 12
 
+  // From level 3 on, always letting a richest village give never makes par.
+  claim if level >= 3 {
+    trap.defeats_greed(result.puzzle.roads, result.puzzle.sacks, result.puzzle.par)
+  }
+
   wanted = difficulty(level)
   var rng = random.stream(seed, level)
   loop {
@@ -74,7 +82,12 @@ pub fn deal(seed: u64, level: Level) -> Deal {
 
     // A scramble often has a shortcut, so only the solver can say what par is.
     puzzle = Puzzle.new(layout.roads, sacks, wanted.par) else continue
-    if puzzle.par == wanted.par { return Deal { layout, puzzle } }
+    if puzzle.par != wanted.par { continue }
+    if level >= first_level_with_trap and trap.can_greed_solve(puzzle.roads, sacks, puzzle.par) {
+      continue
+    }
+
+    return Deal { layout, puzzle }
   }
 }
 

@@ -10,19 +10,41 @@ test "later maps are no smaller, have no fewer loops and no more to spare, and t
   expect later.sacks.sum() <= earlier.sacks.sum() and later.par > earlier.par
 }
 
-test "the first map is small and roomy, and the tenth is tangled with nothing to spare" {
+test "the first map is small and roomy, and the tenth is tangled with little to spare" {
   (first, tenth) = (deal(7, 1).puzzle, deal(7, 10).puzzle)
   expect (first.sacks.size, loops_in(first), first.sacks.sum()) == (4, 0, 4)
-  expect (tenth.sacks.size, loops_in(tenth), tenth.sacks.sum()) == (12, 8, 0)
+  expect (tenth.sacks.size, loops_in(tenth), tenth.sacks.sum()) == (12, 8, 2)
 }
 
-test "a map has its level's loops, and nobody starts with or short of more than 6 sacks" (
+test "a map has its level's size, loops, spare grain and par, and no pile or debt over 6" (
   seed: u64,
 ) {
   level = each(1..=11)
   puzzle = deal(seed, level).puzzle
   expect loops_in(puzzle) == [0, 1, 2, 3, 3, 4, 5, 6, 7, 8, 8][level - 1]
+  expect puzzle.sacks.size == [4, 5, 6, 7, 8, 9, 10, 11, 12, 12, 12][level - 1]
+  expect puzzle.sacks.sum() == [4, 4, 4, 3, 3, 3, 2, 2, 2, 2, 2][level - 1]
+  expect puzzle.par == [2, 3, 4, 5, 6, 7, 8, 9, 10, 12, 12][level - 1]
   expect puzzle.sacks.all(held => -6 <= held <= 6)
+}
+
+test "from level 3 on, always letting a richest village give never makes par" (seed: u64) {
+  puzzle = deal(seed, each(3, 4, 5, 6, 7, 8, 9, 10, 11, 1_000_000)).puzzle
+  expect not model.richest_can_win(puzzle.roads, puzzle.sacks, puzzle.par)
+}
+
+fn map_in_words(seed: u64, level: Level) -> Text {
+  puzzle = deal(seed, level).puzzle
+  "{model.road_names(puzzle.roads).join(" ")}: {puzzle.sacks}"
+}
+
+test "levels 1 and 2 have the maps that they had before there were traps" {
+  expect map_in_words(0, 1) == "AB AD BC: [3, -2, 2, 1]"
+  expect map_in_words(0, 2) == "AD BD BE CD DE: [2, 2, 1, -3, 2]"
+  expect map_in_words(1, 1) == "AC BC BD: [4, -1, -1, 2]"
+  expect map_in_words(1, 2) == "AC AD BE CD DE: [-2, -1, 3, 2, 2]"
+  expect map_in_words(4, 1) == "AB AC BD: [-2, 2, 5, -1]"
+  expect map_in_words(4, 2) == "AB AE BE CD DE: [2, 2, -1, 4, -3]"
 }
 
 test "a seed repeats its maps, and other seeds and levels have others" {

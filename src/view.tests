@@ -199,7 +199,7 @@ test "the size that's asked for is enough from the first move to the last, and n
 }
 
 test "a narrow terminal gets all of a hint's count" {
-  expect screen_after("aaa?", 5, each((80, 24), (52, 18))).contains(" 27 moves")
+  expect screen_after("aaa?", 5, each((80, 24), (52, 18))).contains(" 19 moves")
 }
 
 // It takes 8 columns to write a size.
