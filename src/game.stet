@@ -29,6 +29,14 @@ pub fn Puzzle.new(roads: [Road], sacks: [Int], max_par: Size) -> Puzzle? {
   Puzzle { roads, sacks, par: solution.size, solution }
 }
 
+// Says that these moves are the start of a solution that makes par.
+pub spec fn can_make_par(puzzle: Puzzle, moves: [Int]) -> Bool {
+  any rest: Play {
+    moves.size + rest.moves.size == puzzle.par
+      and solves(puzzle.roads, puzzle.sacks, moves + rest.moves)
+  }
+}
+
 pub type Game {
   pub readonly puzzle: Puzzle,
   pub readonly moves: List<Village>,
@@ -69,6 +77,38 @@ pub fn Game.undo(edit self) {
 
   giver = @moves.pop() else return
   rules.take_back(@puzzle.roads, edit @sacks, giver)
+}
+
+pub fn Game.is_par_in_reach(self) -> Bool {
+  claim result == can_make_par(@puzzle, @moves)
+
+  // Past par there's nothing to search for, so this is quick however large the mess.
+  moves_left = Size.of(@puzzle.par - @moves.size) else return false
+  solver.shortest_solution(@puzzle.roads, @sacks, moves_left) is not none
+}
+
+// Takes back moves until par is in reach, and returns the giver of the one that lost it. Returns
+// none if it's in reach already.
+pub fn Game.back_to_par(edit self) -> Village? {
+  claim terminates
+  claim @puzzle == old @puzzle and is_last_chance(@puzzle, @moves, old @moves)
+  claim result == (old @moves).get(@moves.size)
+
+  var culprit: Village? = none
+  while not @is_par_in_reach() {
+    culprit = @moves.last()
+    @undo()
+  }
+
+  culprit
+}
+
+// Says that `kept` is the longest start of `moves` from which par can still be made.
+pub spec fn is_last_chance(puzzle: Puzzle, kept: [Int], moves: [Int]) -> Bool {
+  kept.size <= moves.size
+    and kept == moves[..kept.size]
+    and can_make_par(puzzle, kept)
+    and every count in kept.size + 1..=moves.size { not can_make_par(puzzle, moves[..count]) }
 }
 
 // The next move of a shortest solution, and that solution's length, this move included.
