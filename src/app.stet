@@ -1,28 +1,39 @@
 // The state of the program. This module knows nothing about the screen.
 import ./atlas { Layout }
-import ./game { Game, Hint }
+import ./game { Game, Hint, is_last_chance }
 import ./levels { Level }
 import ./rules { Village }
 
 part proofs/app
+
+// The answer to a request for help. `went_back` has the giver of the move that lost par.
+pub type Help = hint(Hint) | went_back(Village) | nothing_to_take_back
+
+// An attempt that was given up by restarting or by going back to par, and how many of its moves the
+// next attempt kept.
+data Abandoned { game: Game, kept: Size }
 
 pub type App {
   seed: u64,
   pub readonly level: Level,
   pub readonly layout: Layout,
   pub readonly game: Game,
-  pub readonly hint: Hint? = none,
-  // When the last move was made, unless an undo or a restart has come since.
+  pub readonly help: Help? = none,
+  // When the last move was made, unless the position has changed in some other way since.
   pub readonly gave_at: Duration? = none,
-  // The attempts at this map that were given up by restarting, so that undo can return to them.
-  abandoned: List<Game> = [],
+  // The earlier attempts at this map, so that undo can return to them.
+  abandoned: List<Abandoned> = [],
 }
   claim @layout.roads == @game.puzzle.roads
   claim @layout.sites.size == @game.sacks.size and atlas.is_clear(@layout)
-  claim every attempt in @abandoned { attempt.puzzle == @game.puzzle }
+  claim every attempt in @abandoned { attempt.game.puzzle == @game.puzzle }
+
+  // Undo returns to the attempt before, rather than take back a move that was kept from it.
+  claim moves_kept_from(@abandoned) <= @game.moves.size
+  claim every at in 1..@abandoned.size { @abandoned[at - 1].kept <= @abandoned[at].game.moves.size }
 
   // A hint never outlasts the position that it was worked out for.
-  claim if @hint is some(shown) { @game.hint() == shown }
+  claim if @help is some(:hint(shown)) { @game.hint() == shown }
 
   claim every method { @seed == old @seed }
 
@@ -34,17 +45,22 @@ pub type App {
 // The positions that undo will go back through, the latest last. Each is written as the moves that
 // lead to it from the start.
 pub spec fn App.past(self) -> List<List<Int>> {
-  positions_in(@abandoned) + positions_before(@game.moves)
+  positions_in(@abandoned) + positions_before(@game.moves, moves_kept_from(@abandoned))
 }
 
-spec fn positions_in(attempts: [Game]) -> List<List<Int>> {
+spec fn moves_kept_from(attempts: [Abandoned]) -> Int { attempts.last()?.kept else 0 }
+
+spec fn positions_in(attempts: [Abandoned]) -> List<List<Int>> {
   last = attempts.last() else return []
-  positions_in(attempts[..attempts.size - 1]) + positions_before(last.moves) + [last.moves]
+  earlier = attempts[..attempts.size - 1]
+  positions_in(earlier)
+    + positions_before(last.game.moves, moves_kept_from(earlier))
+    + [last.game.moves]
 }
 
-spec fn positions_before(moves: [Int]) -> List<List<Int>> {
-  if moves.is_empty() { return [] }
-  positions_before(moves[..moves.size - 1]) + [moves[..moves.size - 1]]
+spec fn positions_before(moves: [Int], kept: Int) -> List<List<Int>> {
+  if moves.is_empty() or moves.size <= kept { return [] }
+  positions_before(moves[..moves.size - 1], kept) + [moves[..moves.size - 1]]
 }
 
 pub fn App.new(seed: u64, level: Level) -> App {
@@ -66,12 +82,12 @@ pub fn App.give(edit self, giver: Village, now: Duration) {
   }
 
   if @game.is_solved() { return }
-  @hint = none
+  @help = none
   @gave_at = now
   @game.give(giver)
 }
 
-// Takes back the last move or restart.
+// Takes back the last move, restart or return to par.
 pub fn App.undo(edit self) {
   claim if (old self).past().is_empty() {
     @game == old @game and @past().is_empty()
@@ -79,10 +95,10 @@ pub fn App.undo(edit self) {
     @past() + [@game.moves] == (old self).past()
   }
 
-  @hint = none
+  @help = none
   @gave_at = none
-  if @game.moves.is_empty() and @abandoned.pop() is some(attempt) {
-    @game = attempt
+  if @abandoned.last()?.kept == @game.moves.size and @abandoned.pop() is some(attempt) {
+    @game = attempt.game
   } else {
     @game.undo()
   }
@@ -97,16 +113,41 @@ pub fn App.restart(edit self) {
   }
 
   if @game.moves.is_empty() { return }
-  @hint = none
+  @help = none
   @gave_at = none
-  @abandoned.push(@game)
+  @abandoned.push(Abandoned { game: @game, kept: 0 })
   @game = Game.new(@game.puzzle)
 }
 
 pub fn App.ask_for_hint(edit self) {
-  claim @hint == @game.hint() and @game == old @game and @past() == (old self).past()
+  claim @game == old @game and @past() == (old self).past()
+  claim match @game.hint() {
+    some(hint) => @help == Help.hint(hint)
+    none => self == old self
+  }
 
-  @hint = @game.hint()
+  hint = @game.hint() else return
+  @help = :hint(hint)
+}
+
+// Goes back through the moves now standing, to the latest position where par was in reach.
+pub fn App.back_to_par(edit self) {
+  claim is_last_chance(@game.puzzle, @game.moves, old @game.moves)
+  claim match (old @game.moves).get(@game.moves.size) {
+    some(culprit) =>
+      @help == Help.went_back(culprit) and @past() == (old self).past() + [old @game.moves]
+    none =>
+      @help == Help.nothing_to_take_back and @game == old @game and @past() == (old self).past()
+  }
+
+  before = copy @game
+  if @game.back_to_par() is some(culprit) {
+    @help = :went_back(culprit)
+    @gave_at = none
+    @abandoned.push(Abandoned { game: before, kept: @game.moves.size })
+  } else {
+    @help = :nothing_to_take_back
+  }
 }
 
 // Deals the next map, once this one is solved.

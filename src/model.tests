@@ -55,7 +55,30 @@ pub fn richest_can_win(roads: [Road], sacks: [Int], max_moves: Size) -> Bool {
   false
 }
 
-pub data Position { sacks: List<Int>, move_count: Size = 0, last_giver: Size? = none }
+// Says whether this many moves are enough. Trying every sequence is too slow on a large map, so
+// this only tries the neighbors of the poorest village, one of which has to give for each missing
+// sack.
+pub fn can_finish_in(roads: [Road], sacks: [Int], max_moves: Int) -> Bool {
+  var reached = Set<List<Int>>()
+  reached.add(copy sacks)
+  for moves_left in reverse 0..max_moves + 1 {
+    var next = Set<List<Int>>()
+    for position in reached {
+      poorest = position.find_min_by(held => held) else panic("there are no villages")
+      if position[poorest] >= 0 { return true }
+      if -position[poorest] > moves_left { continue }
+      for road in roads_from(roads, poorest) {
+        next.add(after_giving(roads, position, road.from + road.to - poorest))
+      }
+    }
+
+    reached = next
+  }
+
+  false
+}
+
+pub data Position { sacks: List<Int>, moves: List<Size> = [] }
 
 // One map in play. Undo works by keeping every position, of which the last is the present one.
 pub data Table { roads: List<Road>, par: Size, positions: List<Position> }
@@ -70,13 +93,31 @@ pub fn Table.is_solved(self) -> Bool { nobody_is_short(@present().sacks) }
 
 pub fn Table.give(edit self, giver: Size) {
   if @is_solved() { return }
-  before = @present()
-  sacks = after_giving(@roads, before.sacks, giver)
-  @positions.push(Position { sacks, move_count: before.move_count + 1, last_giver: giver })
+  @positions.push(@position_after(@present(), giver))
+}
+
+fn Table.position_after(self, before: Position, giver: Size) -> Position {
+  Position { sacks: after_giving(@roads, before.sacks, giver), moves: before.moves + [giver] }
+}
+
+pub fn Table.is_par_in_reach(self, position: Position) -> Bool {
+  can_finish_in(@roads, position.sacks, @par - position.moves.size)
+}
+
+// Returns the village whose move lost par, if one did.
+pub fn Table.back_to_par(edit self) -> Size? {
+  moves = copy @present().moves
+  var passed: List<Position> = [@positions[0]]
+  for at, giver in moves { passed.push(@position_after(passed[at], giver)) }
+
+  latest = passed.last_where(position => @is_par_in_reach(position)) else panic("par is wrong")
+  culprit = try moves.get(latest.moves.size)
+  @positions.push(latest)
+  culprit
 }
 
 pub fn Table.restart(edit self) {
-  if @present().move_count > 0 { @positions.push(@positions[0]) }
+  if @present().moves.size > 0 { @positions.push(@positions[0]) }
 }
 
 pub fn Table.undo(edit self) { @positions.truncate(max(@positions.size - 1, 1)) }

@@ -1,7 +1,7 @@
 // What the screen shows, and what each key does.
 import extra/term_ui as ui
 import extra/tui { Frame, Style }
-import ./app { App }
+import ./app { App, Help }
 import ./game { Game, Hint }
 import ./picture { Percent, Spotlight, letter }
 
@@ -12,8 +12,7 @@ const grain_color: tui.Color = :yellow
 const travel_time = 300ms
 const frame_time = 25ms
 
-// The heading, the message, the list of keys, and a blank row on each side of the map. The list of
-// keys would wrap if it were wider than the narrowest map, so keep its words short.
+// The heading, the message, the list of keys, and a blank row on each side of the map.
 const rows_around_map = 5
 
 // This runs again after every key, so it changes the state only inside a handler.
@@ -30,7 +29,7 @@ pub fn show(edit app: App) {
     }
 
     // With no row of its own, this would put an ellipsis over the end of the request for room.
-    if rows > 1 { ui.key_help() }
+    if rows > 1 { list_keys(app, columns) }
   })
 
   handle_keys(edit app)
@@ -42,29 +41,55 @@ fn handle_keys(edit app: App) {
   }
 
   if app.game.is_solved() {
-    if is_enter_pressed(help: "next") { app.advance() }
-  } else if ui.is_pressed(:char('?'), help: "hint") {
+    if is_enter_pressed() { app.advance() }
+  } else if ui.is_pressed(:char('?')) {
     app.ask_for_hint()
   }
 
-  if is_letter_pressed('U', help: "undo") or is_backspace_pressed() { app.undo() }
-  if is_letter_pressed('R', help: "restart") { app.restart() }
-  if is_letter_pressed('Q', help: "quit") { ui.quit() }
+  if is_letter_pressed('U') or is_backspace_pressed() { app.undo() }
+  if is_letter_pressed('R') { app.restart() }
+  if is_letter_pressed('P') { app.back_to_par() }
+  if is_letter_pressed('Q') { ui.quit() }
 }
 
 // The map shows capitals, so a letter works with or without Shift.
-fn is_letter_pressed(capital: Char, help: Str = "") -> Bool {
-  ui.is_pressed(:char(capital.lower_ascii()), help: help) or ui.is_pressed(:char(capital))
+fn is_letter_pressed(capital: Char) -> Bool {
+  ui.is_pressed(:char(capital.lower_ascii())) or ui.is_pressed(:char(capital))
 }
 
 // Under tmux, the keypad's Enter arrives as a line feed, which is Ctrl-J.
-fn is_enter_pressed(help: Str) -> Bool {
-  ui.is_pressed(:enter, help: help) or ui.is_pressed(:char('j'), mods: :ctrl)
+fn is_enter_pressed() -> Bool {
+  ui.is_pressed(:enter) or ui.is_pressed(:char('j'), mods: :ctrl)
 }
 
 // Some terminals send Backspace as Ctrl-H.
 fn is_backspace_pressed() -> Bool {
   ui.is_pressed(:backspace) or ui.is_pressed(:char('h'), mods: :ctrl)
+}
+
+// `ui.key_help` has just one wording, which would wrap under the narrowest map.
+fn list_keys(app: App, columns: Size) {
+  (first, brief) = if app.game.is_solved() {
+    ("enter next", "enter go")
+  } else {
+    ("? hint", "? hint")
+  }
+
+  wordings = [
+    "{first}  u undo  r restart  p back to par  q quit",
+    "{first}  u undo  r restart  p par  q quit",
+    "{first} u undo r restart p par q quit",
+    "{brief} u undo r reset p par q quit",
+  ]
+
+  var runs = List<tui.Run>()
+  for word in fitted(wordings, columns).split(' ') {
+    is_key = word.size == 1 or word == "enter"
+    text = if runs.is_empty() { "{word}" } else { " {word}" }
+    runs.push(tui.Run { text, style: Style { dim: not is_key } })
+  }
+
+  ui.styled_text(runs)
 }
 
 fn heading(app: App) {
@@ -99,7 +124,7 @@ fn show_map(app: App) {
 }
 
 fn spotlight(app: App, now: Duration) -> Spotlight? {
-  if app.hint is some(hint) { return Spotlight { village: hint.giver, color: hint_color } }
+  if app.help is some(:hint(hint)) { return Spotlight { village: hint.giver, color: hint_color } }
   giver = try app.game.moves.last()
   traveled = if app.gave_at is some(start) {
     Percent.of((now - start).ms() * 100 / travel_time.ms())
@@ -112,8 +137,8 @@ fn spotlight(app: App, now: Duration) -> Spotlight? {
 
 // The last wording of each message has to fit the narrowest map, which has 37 columns.
 fn message(app: App, columns: Size) {
-  (wordings, style) = if app.hint is some(hint) {
-    (advice(hint), Style { color: hint_color, bold: true })
+  (wordings, style) = if app.help is some(help) {
+    (answer(help, app.game), Style { color: hint_color, bold: true })
   } else if app.game.is_solved() {
     (verdict(app.game), Style { color: :green, bold: true })
   } else {
@@ -121,6 +146,24 @@ fn message(app: App, columns: Size) {
   }
 
   ui.label(fitted(wordings, columns), style: style)
+}
+
+fn answer(help: Help, game: Game) -> List<Text> {
+  match help {
+    :hint(hint) => advice(hint)
+    :went_back(culprit) => [
+      "Back to just before {letter(culprit)} gave, which was the move that lost par.",
+      "Back to before {letter(culprit)} gave and lost par.",
+    ]
+    :nothing_to_take_back if game.is_solved() => [
+      "Nobody is short! Par is made, so there's nothing to take back.",
+      "Nobody is short! Par is made.",
+    ]
+    :nothing_to_take_back => [
+      "Par is in reach, so there's nothing to take back.",
+      "Par is in reach.",
+    ]
+  }
 }
 
 fn advice(hint: Hint) -> List<Text> {

@@ -74,9 +74,9 @@ test "a sack travels away from the giver down each road, and then the screen res
   expect session.next_timeout() is none
 }
 
-test "no sack travels after an undo or a restart" {
+test "no sack travels after an undo, a restart or going back to par" {
   var app = App.new(1, 1), session = ui.Session.new((80, 24))
-  session.send_keys(each("cbu", "cbr", "cbru"))
+  session.send_keys(each("cbu", "cbr", "cbru", "abp", "abpu"))
   expect reader.read_map(render_now(edit session, edit app)).sacks_near.is_empty()
 }
 
@@ -137,6 +137,65 @@ test "a hint lights up the village that it names, and after a move the giver is 
   }
 }
 
+test "the list has every key that works, whether or not par is in reach" {
+  expect screen_after(each("", "a", "b")).lines()[23]
+    == "? hint  u undo  r restart  p back to par  q quit"
+  expect screen_after(each("ad", "aad")).lines()[23]
+    == "enter next  u undo  r restart  p back to par  q quit"
+}
+
+// On level 2, A to E hold -2, -1, 3, 2 and 2. Par is 3: c, d and e, in any order.
+fn expect_on_level_2(keys: Str, moves: Int, sacks: [Int], message: Str) {
+  screen = screen_after(keys, level: 2)
+  expect screen.contains("Moves {moves} ") and screen.lines()[22].contains(message)
+  for village, held in sacks {
+    expect reader.read_map(screen).stocks[model.letter_of(village)] == model.in_words(held)
+  }
+}
+
+test "p goes back to before the move that lost par, and one undo takes all of that back" {
+  p = each("p", "P")
+  expect_on_level_2("cab{p}", 1, [-1, -1, 1, 3, 2], "A gave, which was the move that lost par.")
+  expect_on_level_2("cab{p}u", 3, [-3, -2, 2, 4, 3], "B gave 1 sack.")
+  expect_on_level_2("cab{p}uu", 2, [-3, -1, 2, 4, 2], "A gave 2 sacks.")
+}
+
+test "p works on a map that's solved over par" {
+  expect_on_level_2("ccdep", 1, [-1, -1, 1, 3, 2], "C gave, which was the move that lost par.")
+}
+
+test "if par is in reach or made, p says so, and adds nothing to undo" {
+  expect_on_level_2("cp", 1, [-1, -1, 1, 3, 2], "Par is in reach")
+  expect_on_level_2("cdep", 3, [0, 0, 2, 1, 1], "Par is made")
+  expect screen_after("cpu", level: 2) == screen_after("", level: 2)
+  expect screen_after("cdepu", level: 2) == screen_after("cd", level: 2)
+}
+
+test "p clears a hint" {
+  keys = each("c", "cab")
+  expect screen_after("{keys}?p", level: 2) == screen_after("{keys}p", level: 2)
+}
+
+test "undo retraces moves, restarts and returns to par in the order that they came" {
+  keys = "cabpdapbprep"
+  passed = ["", "c", "ca", "cab", "c", "cd", "cda", "cd", "cdb", "cd", "", "e"]
+  undos = each(1..passed.size)
+  expect screen_after(keys + "u".repeat(undos), level: 2)
+    == screen_after(passed[passed.size - 1 - undos], level: 2)
+}
+
+test "p goes back through 10,000 moves, and one undo restores them" {
+  var app = App.new(1, 2), session = ui.Session.new((80, 24))
+  for _ in 0..10_000 { app.give(0, 0s) }
+  session.send_keys("p")
+  screen = render(edit session, edit app)
+  expect screen.contains("Moves 0 ") and screen.contains("A gave, which was the move that lost par")
+  expect app.game.sacks == [-2, -1, 3, 2, 2]
+
+  session.send_keys("u")
+  expect render(edit session, edit app).contains("Moves 10000 ")
+}
+
 test "Enter deals the next map, but only once this one is solved" {
   expect screen_after("a\r") == screen_after("a")
   expect screen_after("ad\r").contains("Level 2   Moves 0   Par 3")
@@ -149,7 +208,7 @@ test "the keypad's Enter works under tmux, which sends it as a line feed" {
 // The key that a byte stands for, as the other tests send it, or nothing if it has no job.
 fn usual_form(byte: u8) -> Text {
   match byte {
-    'a'..='l' | 'A'..='L' | 'r' | 'R' | 'u' | 'U' | '?' => "{Char(byte.lower_ascii())}"
+    'a'..='l' | 'A'..='L' | 'p' | 'P' | 'r' | 'R' | 'u' | 'U' | '?' => "{Char(byte.lower_ascii())}"
     0x08 | 0x7f => "u"
     '\n' | '\r' => "\r"
     else => ""
@@ -256,7 +315,7 @@ test "after any keys, pressing the letters that the hints name solves the map" (
 }
 
 // Random letters would seldom solve a map, so `follow_hint` asks for a hint and presses its letter.
-type Step = give(u8) | undo | backspace | restart | hint | follow_hint | enter | wait
+type Step = give(u8) | undo | backspace | restart | hint | follow_hint | back_to_par | enter | wait
 type Steps = List<Step> where it.size <= 40
 
 // Plays the real view and the model side by side.
@@ -266,8 +325,11 @@ type Trial {
   app: App,
   session: ui.Session,
   table: model.Table,
-  shows_hint: Bool = false,
+  answer: Answer? = none,
 }
+
+// What's on show from the last ? or p.
+type Answer = hint | lost_by(Size) | not_lost
 
 fn table_for(seed: u64, level: Int) -> model.Table {
   puzzle = levels.deal(seed, level).puzzle
@@ -285,30 +347,35 @@ fn Trial.take_step(edit self, step: Step) -> Frame {
   match step {
     :give(choice) => {
       giver = choice % before.sacks.size
+      if not @table.is_solved() { @answer = none }
       @table.give(giver)
-      @shows_hint = false
       @press("{model.letter_of(giver).lower_ascii()}")
     }
     :undo | :backspace => {
       @table.undo()
-      @shows_hint = false
+      @answer = none
       @press(if step is :undo { "u" } else { "\x7f" })
     }
     :restart => {
       @table.restart()
-      if before.move_count > 0 { @shows_hint = false }
+      if before.moves.size > 0 { @answer = none }
       @press("r")
     }
     :hint => {
-      @shows_hint = not @table.is_solved()
+      if not @table.is_solved() { @answer = :hint }
       @press("?")
     }
     :follow_hint => {
       frame = @take_step(:hint)
       if hinted_village(frame.text()) is some(giver) { @take_step(:give(u8(giver))) } else { frame }
     }
+    :back_to_par => {
+      @answer = if @table.back_to_par() is some(culprit) { :lost_by(culprit) } else { :not_lost }
+      @press("p")
+    }
     :enter => {
       if @table.is_solved() {
+        @answer = none
         @level += 1
         @table = table_for(@seed, @level)
       }
@@ -324,19 +391,27 @@ fn Trial.take_step(edit self, step: Step) -> Frame {
 
 fn Trial.expected_message(self) -> Text {
   present = @table.present()
-  if @shows_hint {
-    // The model has no solver, and `Game.hint` is proved.
+  if @answer is some(:lost_by(culprit)) {
+    return "before {model.letter_of(culprit)} gave, which was the move that lost par."
+  }
+
+  if @answer is some(:not_lost) {
+    return if @table.is_solved() { "Par is made" } else { "Par is in reach" }
+  }
+
+  if @answer is some(:hint) {
+    // The model doesn't choose among the best moves, and `Game.hint` is proved.
     hint = @app.game.hint() else panic("there's no hint")
     distance = hint.moves_left.with_noun("move", "moves")
     return "let {model.letter_of(hint.giver)} give. The best finish from here takes {distance}."
   }
 
   if @table.is_solved() {
-    over = present.move_count - @table.par
+    over = present.moves.size - @table.par
     return if over == 0 { "You made par" } else { "was {over.with_noun("move", "moves")} over par" }
   }
 
-  giver = present.last_giver else return "Leave nobody short."
+  giver = present.moves.last() else return "Leave nobody short."
   sent = model.roads_from(@table.roads, giver).size.with_noun("sack", "sacks")
   short = present.sacks.count(held => held < 0).with_noun("village is", "villages are")
   "{model.letter_of(giver)} gave {sent}. {short} short."
@@ -351,13 +426,14 @@ fn Trial.expect_agreement(self, frame: Frame) {
     expect seen.stocks[model.letter_of(village)] == model.in_words(held)
   }
 
-  expect screen.contains("Level {@level}   Moves {present.move_count}   Par {@table.par}\n")
+  expect screen.contains("Level {@level}   Moves {present.moves.size}   Par {@table.par}\n")
   expect screen.contains("Nobody is short!") == @table.is_solved()
   expect screen.contains(@expected_message())
 
   hinted = hinted_village(screen)
-  last_giver = if @shows_hint { none } else { present.last_giver }
-  expect (hinted is not none) == @shows_hint
+  shows_hint = @answer is some(:hint)
+  last_giver = if shows_hint { none } else { present.moves.last() }
+  expect (hinted is not none) == shows_hint
   for (color, village) in [(tui.Color.cyan, hinted), (tui.Color.yellow, last_giver)] {
     expect reader.read_lit(frame, color)
       == (village.map(at => lit_around(@table.roads, at)) else Lit {})
@@ -396,6 +472,18 @@ test "it still agrees through several maps, with restarts and undos around each 
   expect play_beside_model(each(2, 3), 1, one_map + one_map + one_map).level == 4
 }
 
+// Random steps seldom keep par in reach for long on a large map.
+test "it still agrees when a slip comes at any point on the way to par" (
+  seed: u64,
+  level: u8,
+  good_moves: u8,
+  slips: [u8; 2],
+) {
+  steps = List.filled(good_moves % 12, Step.follow_hint)
+    + [:give(slips[0]), :give(slips[1]), :hint, :back_to_par, :back_to_par, :undo, :undo]
+  _ = play_beside_model(seed, 1 + level % 11, steps)
+}
+
 // Canceling A's moves takes a hint for each of the others.
 test "it still agrees on the largest map, when every village gives and the others clean up after A" {
   everyone = List.filled_by(12, village => Step.give(u8(village)))
@@ -407,6 +495,14 @@ test "it still agrees on the largest map, when every village gives and the other
 fn facts_in(message: Str) -> List<Text> {
   words = message.words().map(word => "{word}")
   words[..2] + words.filter(word => word[0].is_digit() or word.size == 1 and word[0] is 'A'..='L')
+}
+
+// The keys that a list names, each of which has to be followed by a word for its job.
+fn keys_in(list: Str) -> List<Text> {
+  words = list.words().map(word => "{word}")
+  keys = words.filter(word => word.size == 1 or word == "enter")
+  expect keys.all(key => words[(words.find(key) else panic("it's gone")) + 1].size > 1)
+  keys
 }
 
 // The model has checked the words at 80 by 24, so that screen says what the others have to tell.
@@ -421,7 +517,7 @@ fn Trial.expect_whole_words_at_every_width(edit self) {
     lines = screen.lines()
     expect lines[0].ends_with(score)
     expect lines[rows - 2].ends_with(".") and facts_in(lines[rows - 2]) == facts_in(wide[22])
-    expect lines[rows - 1] == wide[23]
+    expect keys_in(lines[rows - 1]) == keys_in(wide[23]) and lines[rows - 1].ends_with("q quit")
   }
 }
 
@@ -438,6 +534,8 @@ test "wherever the map fits, the score, the message and the keys are whole" (
 test "each kind of message is whole on the narrowest map, even with a number in the thousands" {
   wasted = "bcad".repeat(250)
   var trial = play_beside_model(1, 1, [])
-  _ = trial.press(each("", "b", "?", "ad", "aad", "{"a".repeat(1000)}?", "{wasted}ad"))
+  _ = trial.press(
+    each("", "b", "?", "p", "bp", "ad", "adp", "aad", "{"a".repeat(1000)}?", "{wasted}ad")
+  )
   trial.expect_whole_words_at_every_width()
 }

@@ -1,5 +1,5 @@
 // Plays the built program, PROGRAM, on a terminal of its own: ten maps by their hints, and then a
-// hint on the largest map after a huge mess.
+// hint and a return to par on the largest map after a huge mess.
 import exec
 import net
 import tasks
@@ -59,6 +59,8 @@ fn main() {
   // The keys go in batches, since the terminal's buffer is small.
   for sent in 100..=mess_size by 100 { _ = player.press("a".repeat(100), "Moves {sent} ") }
   _ = player.press("?", "Hint:")
+  _ = player.press("p", "the move that lost par")
+  _ = player.press("u", "Moves {mess_size} ")
   _ = player.press("r", "Moves 0 ")
   _ = player.press("u", "Moves {mess_size} ")
   player.terminal.add("q".bytes)

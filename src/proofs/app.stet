@@ -1,7 +1,7 @@
-// Why undo can be trusted after any mix of moves, restarts, hints and other undos.
+// Why undo can be trusted after any mix of moves, restarts, hints, returns to par and other undos.
 part of app
 
-pub type Action = give(Village) | undo | restart | ask_for_hint
+pub type Action = give(Village) | undo | restart | ask_for_hint | back_to_par
 
 // Keeps a copy of the game from before each action that changes it. Every undo brings back the
 // latest copy exactly, and does nothing once they're used up.
@@ -19,6 +19,7 @@ pub fn undo_retraces_every_step(seed: u64, level: Level, actions: [Action], now:
       :give(giver) => if giver < before.sacks.size { app.give(giver, now) }
       :restart => app.restart()
       :ask_for_hint => app.ask_for_hint()
+      :back_to_par => app.back_to_par()
       :undo => app.undo()
     }
 
