@@ -150,7 +150,7 @@ fn message(app: App, columns: Size) {
 
 fn answer(help: Help, game: Game) -> List<Text> {
   match help {
-    :hint(hint) => advice(hint)
+    :hint(hint) => advice(hint, game)
     :went_back(culprit) => [
       "Back to just before {letter(culprit)} gave, which was the move that lost par.",
       "Back to before {letter(culprit)} gave and lost par.",
@@ -166,10 +166,21 @@ fn answer(help: Help, game: Game) -> List<Text> {
   }
 }
 
-fn advice(hint: Hint) -> List<Text> {
+fn advice(hint: Hint, game: Game) -> List<Text> {
   move = "Hint: let {letter(hint.giver)} give."
   distance = hint.moves_left.with_noun("move", "moves")
-  ["{move} The best finish from here takes {distance}.", "{move} {distance} left."]
+  if game.is_par_in_reach() {
+    return ["{move} The best finish from here takes {distance}.", "{move} {distance} left."]
+  }
+
+  terse = "Hint: {letter(hint.giver)}. {hint.moves_left.with_commas()} left."
+  [
+    "{move} The best finish takes {distance}. Par is out of reach: press p.",
+    "{move} {distance} left. Par is out of reach: press p.",
+    "{move} {distance} left. Par lost: press p.",
+    "{terse} Par lost: press p.",
+    "{terse} Par lost: p.",
+  ]
 }
 
 fn verdict(game: Game) -> List<Text> {
@@ -181,9 +192,12 @@ fn verdict(game: Game) -> List<Text> {
     ]
   }
 
+  over = "Nobody is short! That was {extra.with_noun("move", "moves")} over par."
   [
-    "Nobody is short! That was {extra.with_noun("move", "moves")} over par. Press r to try again.",
-    "Nobody is short! {extra.with_commas()} over par.",
+    "{over} Press p to go back, or r to restart.",
+    "{over} Press p to go back.",
+    "Nobody is short! {extra.with_commas()} over par. Press p.",
+    "Solved, {extra.with_commas()} over par. Press p.",
   ]
 }
 

@@ -160,7 +160,15 @@ test "p goes back to before the move that lost par, and one undo takes all of th
   expect_on_level_2("cab{p}uu", 2, [-3, -1, 2, 4, 2], "A gave 2 sacks.")
 }
 
-test "p works on a map that's solved over par" {
+test "a hint offers p just when par is out of reach" {
+  expect screen_after("c?", level: 2).lines()[22]
+    == "Hint: let D give. The best finish from here takes 2 moves."
+  expect screen_after("c?c?", level: 2).lines()[22]
+    == "Hint: let D give. The best finish takes 2 moves. Par is out of reach: press p."
+}
+
+test "p works on a map that's solved over par, and the verdict offers it" {
+  expect screen_after("ccde", level: 2).contains("1 move over par. Press p to go back")
   expect_on_level_2("ccdep", 1, [-1, -1, 1, 3, 2], "C gave, which was the move that lost par.")
 }
 
@@ -403,18 +411,27 @@ fn Trial.expected_message(self) -> Text {
     // The model doesn't choose among the best moves, and `Game.hint` is proved.
     hint = @app.game.hint() else panic("there's no hint")
     distance = hint.moves_left.with_noun("move", "moves")
-    return "let {model.letter_of(hint.giver)} give. The best finish from here takes {distance}."
+    move = "let {model.letter_of(hint.giver)} give."
+    if @table.is_par_in_reach(present) {
+      return "{move} The best finish from here takes {distance}.\n"
+    }
+
+    return "{move} The best finish takes {distance}. Par is out of reach: press p."
   }
 
   if @table.is_solved() {
     over = present.moves.size - @table.par
-    return if over == 0 { "You made par" } else { "was {over.with_noun("move", "moves")} over par" }
+    if over > 0 {
+      return "was {over.with_noun("move", "moves")} over par. Press p to go back"
+    }
+
+    return "You made par"
   }
 
   giver = present.moves.last() else return "Leave nobody short."
   sent = model.roads_from(@table.roads, giver).size.with_noun("sack", "sacks")
   short = present.sacks.count(held => held < 0).with_noun("village is", "villages are")
-  "{model.letter_of(giver)} gave {sent}. {short} short."
+  "{model.letter_of(giver)} gave {sent}. {short} short.\n"
 }
 
 fn Trial.expect_agreement(self, frame: Frame) {
@@ -491,10 +508,27 @@ test "it still agrees on the largest map, when every village gives and the other
   expect play_beside_model(1, 10, steps).table.is_solved()
 }
 
-// What a message tells, however it's worded: its opening, its numbers and the villages it names.
+// The things that a message can say, each with all of its wordings.
+const phrases: List<List<Text>> = [
+  ["Leave nobody short"],
+  ["Hint:"],
+  [" gave"],
+  ["Nobody is short!", "Solved,"],
+  ["You made par"],
+  ["over par"],
+  ["lost par"],
+  ["Par is made"],
+  ["Par is in reach"],
+  ["Par is out of reach", "Par lost"],
+]
+
+// What a message tells, however it's worded: its phrases, its numbers, the villages that it names,
+// and whether it offers p.
 fn facts_in(message: Str) -> List<Text> {
-  words = message.words().map(word => "{word}")
-  words[..2] + words.filter(word => word[0].is_digit() or word.size == 1 and word[0] is 'A'..='L')
+  said = phrases.filter(wordings => wordings.any(wording => message.contains(wording)))
+  words = message.words().map(word => "{word.trim_chars(ascii_set(".,"))}")
+  said.map(wordings => wordings[0])
+    + words.filter(word => word[0].is_digit() or word.size == 1 and word[0] is 'A'..='L' | 'p')
 }
 
 // The keys that a list names, each of which has to be followed by a word for its job.
@@ -533,9 +567,8 @@ test "wherever the map fits, the score, the message and the keys are whole" (
 // Random steps seldom win, and never run up a long number. When all four give, nothing changes.
 test "each kind of message is whole on the narrowest map, even with a number in the thousands" {
   wasted = "bcad".repeat(250)
+  mess = "a".repeat(1000)
   var trial = play_beside_model(1, 1, [])
-  _ = trial.press(
-    each("", "b", "?", "p", "bp", "ad", "adp", "aad", "{"a".repeat(1000)}?", "{wasted}ad")
-  )
+  _ = trial.press(each("", "b", "?", "b?", "p", "bp", "ad", "adp", "aad", "{mess}?", "{wasted}ad"))
   trial.expect_whole_words_at_every_width()
 }
