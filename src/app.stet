@@ -13,12 +13,18 @@ pub type Help = hint(Hint) | went_back(Village) | nothing_to_take_back
 // next attempt kept.
 data Abandoned { game: Game, kept: Size }
 
+// A map starts with its star to be won. Whichever comes first, help or par, settles it for good.
+pub type Star = to_be_won | won | forfeited
+
 pub type App {
   seed: u64,
   pub readonly level: Level,
   pub readonly layout: Layout,
   pub readonly game: Game,
   pub readonly help: Help? = none,
+  pub readonly star: Star = :to_be_won,
+  // The stars of this run's earlier maps.
+  earlier_stars: Size,
   // When the last move was made, unless the position has changed in some other way since.
   pub readonly gave_at: Duration? = none,
   // The earlier attempts at this map, so that undo can return to them.
@@ -42,6 +48,11 @@ pub type App {
     @level == old @level and @layout == old @layout and @game.puzzle == old @game.puzzle
   }
 
+  // A map gives one star at most, and nothing takes back a star or help.
+  claim every method except [advance] {
+    @earlier_stars == old @earlier_stars and (old @star is :to_be_won or @star == old @star)
+  }
+
 // The positions that undo will go back through, the latest last. Each is written as the moves that
 // lead to it from the start.
 pub spec fn App.past(self) -> List<List<Int>> {
@@ -63,14 +74,22 @@ spec fn positions_before(moves: [Int], kept: Int) -> List<List<Int>> {
   positions_before(moves[..moves.size - 1], kept) + [moves[..moves.size - 1]]
 }
 
-pub fn App.new(seed: u64, level: Level) -> App {
+pub fn App.new(seed: u64, level: Level, earlier_stars: Size = 0) -> App {
   claim result.seed == seed and result.level == level
   claim result.layout == levels.deal(seed, level).layout
   claim result.game.puzzle == levels.deal(seed, level).puzzle
   claim result.game.moves.is_empty() and result.past().is_empty()
+  claim result.star is :to_be_won and result.stars() == earlier_stars
 
   dealt = levels.deal(seed, level)
-  App { seed, level, layout: dealt.layout, game: Game.new(dealt.puzzle) }
+  App { seed, level, layout: dealt.layout, game: Game.new(dealt.puzzle), earlier_stars }
+}
+
+// This run's total.
+pub fn App.stars(self) -> Size { @earlier_stars + Int(@star is :won) }
+
+fn Star.settle(edit self, outcome: Star) {
+  if self is :to_be_won { self = outcome }
 }
 
 // A solved map stays solved, so that a stray key can't spoil it.
@@ -85,6 +104,7 @@ pub fn App.give(edit self, giver: Village, now: Duration) {
   @help = none
   @gave_at = now
   @game.give(giver)
+  if @game.is_solved() and @game.moves.size == @game.puzzle.par { @star.settle(:won) }
 }
 
 // Takes back the last move, restart or return to par.
@@ -128,6 +148,7 @@ pub fn App.ask_for_hint(edit self) {
 
   hint = @game.hint() else return
   @help = :hint(hint)
+  @star.settle(:forfeited)
 }
 
 // Goes back through the moves now standing, to the latest position where par was in reach.
@@ -140,6 +161,7 @@ pub fn App.back_to_par(edit self) {
       @help == Help.nothing_to_take_back and @game == old @game and @past() == (old self).past()
   }
 
+  @star.settle(:forfeited)
   before = copy @game
   if @game.back_to_par() is some(culprit) {
     @help = :went_back(culprit)
@@ -152,7 +174,12 @@ pub fn App.back_to_par(edit self) {
 
 // Deals the next map, once this one is solved.
 pub fn App.advance(edit self) {
-  claim self == if (old @game).is_solved() { App.new(old @seed, old @level + 1) } else { old self }
+  claim self
+    == if (old @game).is_solved() {
+      App.new(old @seed, old @level + 1, (old self).stars())
+    } else {
+      old self
+    }
 
-  if @game.is_solved() { self = App.new(@seed, @level + 1) }
+  if @game.is_solved() { self = App.new(@seed, @level + 1, @stars()) }
 }

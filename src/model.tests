@@ -81,7 +81,13 @@ pub fn can_finish_in(roads: [Road], sacks: [Int], max_moves: Int) -> Bool {
 pub data Position { sacks: List<Int>, moves: List<Size> = [] }
 
 // One map in play. Undo works by keeping every position, of which the last is the present one.
-pub data Table { roads: List<Road>, par: Size, positions: List<Position> }
+pub data Table {
+  roads: List<Road>,
+  par: Size,
+  positions: List<Position>,
+  had_help: Bool = false,
+  has_star: Bool = false,
+}
 
 pub fn Table.new(roads: [Road], sacks: [Int], par: Size) -> Table {
   Table { roads, par, positions: [Position { sacks }] }
@@ -94,6 +100,11 @@ pub fn Table.is_solved(self) -> Bool { nobody_is_short(@present().sacks) }
 pub fn Table.give(edit self, giver: Size) {
   if @is_solved() { return }
   @positions.push(@position_after(@present(), giver))
+  if @is_solved() and @present().moves.size == @par and not @had_help { @has_star = true }
+}
+
+pub fn Table.ask_for_hint(edit self) {
+  if not @is_solved() { @had_help = true }
 }
 
 fn Table.position_after(self, before: Position, giver: Size) -> Position {
@@ -106,6 +117,7 @@ pub fn Table.is_par_in_reach(self, position: Position) -> Bool {
 
 // Returns the village whose move lost par, if one did.
 pub fn Table.back_to_par(edit self) -> Size? {
+  @had_help = true
   moves = copy @present().moves
   var passed: List<Position> = [@positions[0]]
   for at, giver in moves { passed.push(@position_after(passed[at], giver)) }

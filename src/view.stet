@@ -23,7 +23,7 @@ pub fn show(edit app: App) {
     if columns < needed_columns or rows < needed_rows {
       ask_for_room("{needed_columns} by {needed_rows}", columns)
     } else {
-      heading(app)
+      heading(app, columns)
       show_map(app)
       message(app, columns)
     }
@@ -92,21 +92,26 @@ fn list_keys(app: App, columns: Size) {
   ui.styled_text(runs)
 }
 
-fn heading(app: App) {
-  score = "Level {app.level}   Moves {app.game.moves.size}   Par {app.game.puzzle.par}"
-  ui.row(gap: 2, () => {
-    ui.label(
-      "Grain for Every Village",
-      style: Style { color: grain_color, bold: true },
-      width: :fill,
-    )
-    ui.label(score, style: Style { bold: true })
+fn heading(app: App, columns: Size) {
+  parts = [
+    "Level {app.level}",
+    "Moves {app.game.moves.size}",
+    "Par {app.game.puzzle.par}",
+    "Stars {app.stars()}",
+  ]
+
+  // The title only gets the room that the score leaves.
+  score = fitted([parts.join("   "), parts.join("  "), parts.join(" ")], columns)
+  title = fitted(["Grain for Every Village", "Grain", ""], columns - score.char_count() - 2)
+  ui.row(() => {
+    ui.label(title, style: Style { color: grain_color, bold: true })
+    ui.label(score, style: Style { bold: true }, align: :right, width: :fill)
   })
 }
 
 // Words that are cut off can mislead, as when "27 moves" becomes "2…". So anything that may not fit
 // has several wordings, the longest first, and this picks one for a row of this width.
-fn fitted(wordings: [Text], columns: Size) -> Text {
+fn fitted(wordings: [Text], columns: Int) -> Text {
   wordings.first_where(wording => wording.char_count() <= columns) else wordings[wordings.size - 1]
 }
 
@@ -138,9 +143,9 @@ fn spotlight(app: App, now: Duration) -> Spotlight? {
 // The last wording of each message has to fit the narrowest map, which has 37 columns.
 fn message(app: App, columns: Size) {
   (wordings, style) = if app.help is some(help) {
-    (answer(help, app.game), Style { color: hint_color, bold: true })
+    (answer(help, app), Style { color: hint_color, bold: true })
   } else if app.game.is_solved() {
-    (verdict(app.game), Style { color: :green, bold: true })
+    (verdict(app), Style { color: :green, bold: true })
   } else {
     (progress(app.game), Style {})
   }
@@ -148,16 +153,16 @@ fn message(app: App, columns: Size) {
   ui.label(fitted(wordings, columns), style: style)
 }
 
-fn answer(help: Help, game: Game) -> List<Text> {
+fn answer(help: Help, app: App) -> List<Text> {
   match help {
-    :hint(hint) => advice(hint, game)
+    :hint(hint) => advice(hint, app.game)
     :went_back(culprit) => [
       "Back to just before {letter(culprit)} gave, which was the move that lost par.",
       "Back to before {letter(culprit)} gave and lost par.",
     ]
-    :nothing_to_take_back if game.is_solved() => [
-      "Nobody is short! Par is made, so there's nothing to take back.",
-      "Nobody is short! Par is made.",
+    :nothing_to_take_back if app.game.is_solved() => [
+      "Nobody is short! Par is made {credit(app)}, so there's nothing to take back.",
+      "Solved. Par is made {credit(app)}.",
     ]
     :nothing_to_take_back => [
       "Par is in reach, so there's nothing to take back.",
@@ -183,13 +188,21 @@ fn advice(hint: Hint, game: Game) -> List<Text> {
   ]
 }
 
-fn verdict(game: Game) -> List<Text> {
-  extra = game.moves.size - game.puzzle.par
+// How par was made, on a map that's solved in par.
+fn credit(app: App) -> Str {
+  if app.star is :won { "with a star" } else { "with help" }
+}
+
+fn verdict(app: App) -> List<Text> {
+  extra = app.game.moves.size - app.game.puzzle.par
   if extra == 0 {
-    return [
-      "Nobody is short! You made par: it can't be done in fewer moves.",
-      "Nobody is short! You made par.",
-    ]
+    outcome = if app.star is :won {
+      ", and this map has its star"
+    } else {
+      " with help, so there's no star"
+    }
+
+    return ["Nobody is short! You made par{outcome}.", "Solved. You made par {credit(app)}."]
   }
 
   over = "Nobody is short! That was {extra.with_noun("move", "moves")} over par."

@@ -27,6 +27,8 @@ fn screen_after(keys: Str, level: Int = 1, size: (Int, Int) = (80, 24)) -> Text 
   render(edit session, edit app)
 }
 
+fn with_one_star(screen: Str) -> Text { screen.replace("Stars 0", "Stars 1") }
+
 fn stocks_after(keys: Str) -> List<Text> {
   stocks = reader.read_map(screen_after(keys)).stocks
   "ABCD".char_list().map(village => stocks[village])
@@ -90,7 +92,8 @@ test "the puzzle is solved when nobody is short, and is judged against par" {
 
 test "moves are counted against par, and u or Backspace takes one back" {
   expect screen_after("ab").contains("Moves 2   Par 2")
-  expect screen_after(each("abu", "abU", "ab\x7f", "adu")) == screen_after("a")
+  expect screen_after(each("abu", "abU", "ab\x7f")) == screen_after("a")
+  expect screen_after("adu") == with_one_star(screen_after("a"))
   expect screen_after("auuu") == screen_after("")
 }
 
@@ -108,7 +111,7 @@ test "undo takes back a restart, and then the moves before it" {
 }
 
 test "undo stops at the start of a new map" {
-  expect screen_after("brad\ruu") == screen_after("", level: 2)
+  expect screen_after("brad\ruu") == with_one_star(screen_after("", level: 2))
 }
 
 test "a solved map ignores the villages' keys" { expect screen_after("adc") == screen_after("ad") }
@@ -176,7 +179,7 @@ test "if par is in reach or made, p says so, and adds nothing to undo" {
   expect_on_level_2("cp", 1, [-1, -1, 1, 3, 2], "Par is in reach")
   expect_on_level_2("cdep", 3, [0, 0, 2, 1, 1], "Par is made")
   expect screen_after("cpu", level: 2) == screen_after("", level: 2)
-  expect screen_after("cdepu", level: 2) == screen_after("cd", level: 2)
+  expect screen_after("cdepu", level: 2) == with_one_star(screen_after("cd", level: 2))
 }
 
 test "p clears a hint" {
@@ -204,13 +207,66 @@ test "p goes back through 10,000 moves, and one undo restores them" {
   expect render(edit session, edit app).contains("Moves 10000 ")
 }
 
+const starred = "You made par, and this map has its star."
+const helped = "You made par with help"
+const par_on_level_3 = "abff"
+
+fn expect_stars(keys: Str, stars: Int, message: Str) {
+  lines = screen_after(keys, level: 2).lines().map(line => "{line}")
+  expect lines[0].ends_with("Stars {stars}") and lines[22].contains(message)
+}
+
+test "the heading counts stars from 0, whatever the first level" {
+  expect screen_after("", each(10, 1_000_000)).contains("Moves 0   Par 12   Stars 0\n")
+}
+
+test "a finish over par has no star, and nor has a par after p" {
+  expect_stars("ccde", 0, "1 move over par")
+  expect_stars("ccdepde", 0, helped)
+}
+
+test "undo, restart and a ? on a solved map aren't help" {
+  expect_stars(each("ccde?uuude", "abrcde"), 1, starred)
+}
+
+test "a map keeps its star through undo, restart and later help, and never gives a second" {
+  expect_stars("cde", 1, starred)
+  expect_stars("cdeu", 1, "D gave")
+  expect_stars("cdeue", 1, starred)
+  expect_stars("cdeuer?cde", 1, starred)
+  expect_stars("cdep", 1, "Par is made with a star")
+  expect screen_after("cdeuer?cde\r", level: 2).contains("Level 3   Moves 0   Par 4   Stars 1")
+}
+
+test "a restart doesn't take back a hint, but the next map has no help against it" {
+  expect_stars("c?c?rcde", 0, helped)
+  expect_stars("c?c?rcde\r{par_on_level_3}", 1, starred)
+}
+
+test "p is help even when it changes no position, and undo doesn't take that back" {
+  expect_stars("cpucde", 0, helped)
+}
+
+test "stars add up from map to map, and Enter goes on without one" {
+  expect_stars("cde\r{par_on_level_3}", 2, starred)
+  expect screen_after("ccde\r", level: 2).contains("Level 3   Moves 0   Par 4   Stars 0")
+}
+
+test "a hint is help even while the terminal is too small to show it" {
+  var app = App.new(1, 2), session = ui.Session.new((20, 6))
+  session.send_keys("?cde")
+  _ = render(edit session, edit app)
+  session.resize((80, 24))
+  expect render(edit session, edit app).contains(helped)
+}
+
 test "Enter deals the next map, but only once this one is solved" {
   expect screen_after("a\r") == screen_after("a")
   expect screen_after("ad\r").contains("Level 2   Moves 0   Par 3")
 }
 
 test "the keypad's Enter works under tmux, which sends it as a line feed" {
-  expect screen_after("ad\n") == screen_after("", level: 2)
+  expect screen_after("ad\n") == with_one_star(screen_after("", level: 2))
 }
 
 // The key that a byte stands for, as the other tests send it, or nothing if it has no job.
@@ -322,8 +378,20 @@ test "after any keys, pressing the letters that the hints name solves the map" (
   expect reader.read_map(screen).stocks.values().all(stock => stock.starts_with("has"))
 }
 
-// Random letters would seldom solve a map, so `follow_hint` asks for a hint and presses its letter.
-type Step = give(u8) | undo | backspace | restart | hint | follow_hint | back_to_par | enter | wait
+// Random letters would seldom solve a map, so `follow_hint` asks for a hint and presses its letter,
+// and `best_move` presses that letter without asking.
+type Step =
+  | give(u8)
+  | undo
+  | backspace
+  | restart
+  | hint
+  | follow_hint
+  | best_move
+  | back_to_par
+  | enter
+  | wait
+
 type Steps = List<Step> where it.size <= 40
 
 // Plays the real view and the model side by side.
@@ -334,6 +402,7 @@ type Trial {
   session: ui.Session,
   table: model.Table,
   answer: Answer? = none,
+  earlier_stars: Int = 0,
 }
 
 // What's on show from the last ? or p.
@@ -370,12 +439,17 @@ fn Trial.take_step(edit self, step: Step) -> Frame {
       @press("r")
     }
     :hint => {
+      @table.ask_for_hint()
       if not @table.is_solved() { @answer = :hint }
       @press("?")
     }
     :follow_hint => {
       frame = @take_step(:hint)
       if hinted_village(frame.text()) is some(giver) { @take_step(:give(u8(giver))) } else { frame }
+    }
+    :best_move => {
+      hint = @app.game.hint() else return @press("")
+      @take_step(:give(u8(hint.giver)))
     }
     :back_to_par => {
       @answer = if @table.back_to_par() is some(culprit) { :lost_by(culprit) } else { :not_lost }
@@ -384,6 +458,7 @@ fn Trial.take_step(edit self, step: Step) -> Frame {
     :enter => {
       if @table.is_solved() {
         @answer = none
+        @earlier_stars += Int(@table.has_star)
         @level += 1
         @table = table_for(@seed, @level)
       }
@@ -404,7 +479,8 @@ fn Trial.expected_message(self) -> Text {
   }
 
   if @answer is some(:not_lost) {
-    return if @table.is_solved() { "Par is made" } else { "Par is in reach" }
+    if not @table.is_solved() { return "Par is in reach" }
+    return if @table.has_star { "Par is made with a star" } else { "Par is made with help" }
   }
 
   if @answer is some(:hint) {
@@ -425,7 +501,11 @@ fn Trial.expected_message(self) -> Text {
       return "was {over.with_noun("move", "moves")} over par. Press p to go back"
     }
 
-    return "You made par"
+    return if @table.has_star {
+      "You made par, and this map has its star"
+    } else {
+      "You made par with help"
+    }
   }
 
   giver = present.moves.last() else return "Leave nobody short."
@@ -443,7 +523,9 @@ fn Trial.expect_agreement(self, frame: Frame) {
     expect seen.stocks[model.letter_of(village)] == model.in_words(held)
   }
 
-  expect screen.contains("Level {@level}   Moves {present.moves.size}   Par {@table.par}\n")
+  stars = @earlier_stars + Int(@table.has_star)
+  score = "Level {@level}   Moves {present.moves.size}   Par {@table.par}   Stars {stars}"
+  expect screen.contains("{score}\n")
   expect screen.contains("Nobody is short!") == @table.is_solved()
   expect screen.contains(@expected_message())
 
@@ -501,6 +583,20 @@ test "it still agrees when a slip comes at any point on the way to par" (
   _ = play_beside_model(seed, 1 + level % 11, steps)
 }
 
+// Random steps seldom make par, so these come between attempts that do.
+test "it still agrees about stars, whatever comes before, during and after a par" (
+  seed: u64,
+  level: u8,
+  interruptions: [Step; 4],
+) {
+  var steps = List<Step>()
+  for step in interruptions {
+    steps += [:restart, :best_move, step] + List.filled(3, Step.best_move) + [step]
+  }
+
+  _ = play_beside_model(seed, 1 + level % 3, steps)
+}
+
 // Canceling A's moves takes a hint for each of the others.
 test "it still agrees on the largest map, when every village gives and the others clean up after A" {
   everyone = List.filled_by(12, village => Step.give(u8(village)))
@@ -513,11 +609,13 @@ const phrases: List<List<Text>> = [
   ["Leave nobody short"],
   ["Hint:"],
   [" gave"],
-  ["Nobody is short!", "Solved,"],
+  ["Nobody is short!", "Solved"],
   ["You made par"],
   ["over par"],
   ["lost par"],
   ["Par is made"],
+  ["with help"],
+  ["has its star", "with a star"],
   ["Par is in reach"],
   ["Par is out of reach", "Par lost"],
 ]
@@ -542,14 +640,14 @@ fn keys_in(list: Str) -> List<Text> {
 // The model has checked the words at 80 by 24, so that screen says what the others have to tell.
 fn Trial.expect_whole_words_at_every_width(edit self) {
   wide = @press("").text().lines().map(line => "{line}")
-  score = wide[0].trim_prefix("Grain for Every Village").trim()
+  score = wide[0].trim_prefix("Grain for Every Village").words().list().join(" ")
   (narrowest, map_rows) = picture.smallest_size(@app.layout)
   rows = map_rows + rows_around_map
   for columns in narrowest..=80 {
     @session.resize((columns, rows))
     screen = @press("").text()
     lines = screen.lines()
-    expect lines[0].ends_with(score)
+    expect lines[0].words().list().join(" ").ends_with(score)
     expect lines[rows - 2].ends_with(".") and facts_in(lines[rows - 2]) == facts_in(wide[22])
     expect keys_in(lines[rows - 1]) == keys_in(wide[23]) and lines[rows - 1].ends_with("q quit")
   }
@@ -569,6 +667,8 @@ test "each kind of message is whole on the narrowest map, even with a number in 
   wasted = "bcad".repeat(250)
   mess = "a".repeat(1000)
   var trial = play_beside_model(1, 1, [])
-  _ = trial.press(each("", "b", "?", "b?", "p", "bp", "ad", "adp", "aad", "{mess}?", "{wasted}ad"))
+  unsolved: List<Text> = ["", "b", "?", "b?", "p", "bp", "{mess}?"]
+  solved: List<Text> = ["ad", "?ad", "adp", "?adp", "aad", "{wasted}ad"]
+  _ = trial.press(each(unsolved + solved))
   trial.expect_whole_words_at_every_width()
 }

@@ -35,7 +35,7 @@ fn Player.solve_by_hints(edit self, level: Int) {
     _ = @press(giver, "Moves {move} ")
   }
 
-  _ = @press("", "You made par")
+  _ = @press("", "You made par with help")
 }
 
 fn main() {
