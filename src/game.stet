@@ -82,6 +82,8 @@ pub fn Game.undo(edit self) {
 pub fn Game.is_par_in_reach(self) -> Bool {
   claim result == can_make_par(@puzzle, @moves)
 
+  proof finishes_from_here(self)
+
   // Past par there's nothing to search for, so this is quick however large the mess.
   moves_left = Size.of(@puzzle.par - @moves.size) else return false
   solver.shortest_solution(@puzzle.roads, @sacks, moves_left) is not none
@@ -95,7 +97,17 @@ pub fn Game.back_to_par(edit self) -> Village? {
   claim result == (old @moves).get(@moves.size)
 
   var culprit: Village? = none
+  proof par_can_be_made(@puzzle)
   while not @is_par_in_reach() {
+    invariant @puzzle == old @puzzle
+    invariant @moves.size <= (old @moves).size and @moves == (old @moves)[..@moves.size]
+    invariant culprit == (old @moves).get(@moves.size)
+    invariant every count in @moves.size + 1..=(old @moves).size {
+      not can_make_par(@puzzle, (old @moves)[..count])
+    }
+
+    decreases @moves.size
+
     culprit = @moves.last()
     @undo()
   }

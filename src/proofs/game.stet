@@ -1,4 +1,5 @@
-// Why no mess makes a puzzle unsolvable, and why each hint brings the end one move closer.
+// Why no mess makes a puzzle unsolvable, why each hint brings the end one move closer, and when par
+// is in reach.
 part of game
 
 proof fn all_giving_along(road: Road, count: Int, village: Int) {
@@ -118,5 +119,43 @@ proof fn one_step_closer(before: Game, after: Game, hint: Hint) {
       == solves(before.puzzle.roads, before.sacks, Play { moves: [hint.giver] + rest.moves }.moves)
   } by {
     solutions_carry_over(before, after, hint.giver, rest.moves)
+  }
+}
+
+proof fn par_can_be_made(puzzle: Puzzle) {
+  claim can_make_par(puzzle, [])
+
+  rest = Play { moves: puzzle.solution }
+  prove solves(puzzle.roads, puzzle.sacks, [] + rest.moves)
+}
+
+// A finish from here is a solution of the puzzle, with the moves so far at its front.
+proof fn finish_is_a_solution(game: Game, rest: [Int]) {
+  claim solves(game.puzzle.roads, game.sacks, rest)
+    == solves(game.puzzle.roads, game.puzzle.sacks, game.moves + rest)
+  claim if solves(game.puzzle.roads, game.sacks, rest) {
+    game.moves.size + rest.size >= game.puzzle.par
+  }
+
+  whole = Play { moves: game.moves + rest }
+  prove every village in 0..game.sacks.size {
+    holding_after(game.puzzle.roads, game.sacks, rest, village)
+      == holding_after(game.puzzle.roads, game.puzzle.sacks, whole.moves, village)
+  }
+}
+
+// Nothing beats par, so any finish that's no longer than par allows makes it exactly.
+proof fn finishes_from_here(game: Game) {
+  claim can_make_par(game.puzzle, game.moves)
+    == not needs_at_least(game.puzzle.roads, game.sacks, game.puzzle.par - game.moves.size + 1)
+
+  prove every rest: Play {
+    solves(game.puzzle.roads, game.sacks, rest.moves)
+        == solves(game.puzzle.roads, game.puzzle.sacks, game.moves + rest.moves)
+      and if solves(game.puzzle.roads, game.sacks, rest.moves) {
+        game.moves.size + rest.moves.size >= game.puzzle.par
+      }
+  } by {
+    finish_is_a_solution(game, rest.moves)
   }
 }
