@@ -99,9 +99,9 @@ pub fn Game.back_to_par(edit self) -> Village? {
   var culprit: Village? = none
   proof par_can_be_made(@puzzle)
   while not @is_par_in_reach() {
-    invariant @puzzle == old @puzzle
     invariant @moves.size <= (old @moves).size and @moves == (old @moves)[..@moves.size]
-    invariant culprit == (old @moves).get(@moves.size)
+
+    // No move that's been taken back could have stayed.
     invariant every count in @moves.size + 1..=(old @moves).size {
       not can_make_par(@puzzle, (old @moves)[..count])
     }

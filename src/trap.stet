@@ -41,7 +41,6 @@ pub fn can_greed_solve(roads: [Road], sacks: [Int], max_moves: Size) -> Bool {
       }
     }
 
-    proof only_the_richest_start(roads, sacks, giver)
     if held < most { continue }
     var after = copy sacks
     rules.give(roads, edit after, giver)

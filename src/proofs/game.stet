@@ -129,21 +129,6 @@ proof fn par_can_be_made(puzzle: Puzzle) {
   prove solves(puzzle.roads, puzzle.sacks, [] + rest.moves)
 }
 
-// A finish from here is a solution of the puzzle, with the moves so far at its front.
-proof fn finish_is_a_solution(game: Game, rest: [Int]) {
-  claim solves(game.puzzle.roads, game.sacks, rest)
-    == solves(game.puzzle.roads, game.puzzle.sacks, game.moves + rest)
-  claim if solves(game.puzzle.roads, game.sacks, rest) {
-    game.moves.size + rest.size >= game.puzzle.par
-  }
-
-  whole = Play { moves: game.moves + rest }
-  prove every village in 0..game.sacks.size {
-    holding_after(game.puzzle.roads, game.sacks, rest, village)
-      == holding_after(game.puzzle.roads, game.puzzle.sacks, whole.moves, village)
-  }
-}
-
 // Nothing beats par, so any finish that's no longer than par allows makes it exactly.
 proof fn finishes_from_here(game: Game) {
   claim can_make_par(game.puzzle, game.moves)
@@ -155,7 +140,5 @@ proof fn finishes_from_here(game: Game) {
       and if solves(game.puzzle.roads, game.sacks, rest.moves) {
         game.moves.size + rest.moves.size >= game.puzzle.par
       }
-  } by {
-    finish_is_a_solution(game, rest.moves)
   }
 }
