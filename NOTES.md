@@ -31,5 +31,6 @@
 - Each level has a fixed par, and no village starts with more than 6 sacks, or more than 6 short.
 - If the terminal is too small for the whole map, it shows just the size that it needs and the list of keys. The keys still work.
 - A score, a message or a list of keys that's too long for the terminal is written more briefly, with the same numbers, villages and keys.
+- The title is shortened or left out where the score needs its room.
 - A number too long for "has" or "short" to fit beside it is shown alone, with a minus sign for a shortage.
 - Nothing is saved between runs.
