@@ -18,18 +18,19 @@ pub type Star = to_be_won | won | forfeited
 
 pub type App {
   seed: u64,
+  first_level: Level,
+  // The star of each level that this run has reached, from the first to the furthest.
+  level_stars: List<Star>,
   pub readonly level: Level,
   pub readonly layout: Layout,
   pub readonly game: Game,
   pub readonly help: Help? = none,
-  pub readonly star: Star = :to_be_won,
-  // The stars of this run's earlier maps.
-  earlier_stars: Size,
   // When the last move was made, unless the position has changed in some other way since.
   pub readonly gave_at: Duration? = none,
   // The earlier attempts at this map, so that undo can return to them.
   abandoned: List<Abandoned> = [],
 }
+  claim 0 <= @level - @first_level < @level_stars.size
   claim @layout.roads == @game.puzzle.roads
   claim @layout.sites.size == @game.sacks.size and atlas.is_clear(@layout)
   claim every attempt in @abandoned { attempt.game.puzzle == @game.puzzle }
@@ -41,7 +42,7 @@ pub type App {
   // A hint never outlasts the position that it was worked out for.
   claim if @help is some(:hint(shown)) { @game.hint() == shown }
 
-  claim every method { @seed == old @seed }
+  claim every method { @seed == old @seed and @first_level == old @first_level }
 
   // Nothing but going on to the next level changes the map.
   claim every method except [advance] {
@@ -49,8 +50,9 @@ pub type App {
   }
 
   // A map gives one star at most, and nothing takes back a star or help.
-  claim every method except [advance] {
-    @earlier_stars == old @earlier_stars and (old @star is :to_be_won or @star == old @star)
+  claim every method {
+    @level_stars.size >= (old @level_stars).size
+      and every at, star in old @level_stars { star is :to_be_won or @level_stars[at] == star }
   }
 
 // The positions that undo will go back through, the latest last. Each is written as the moves that
@@ -74,22 +76,34 @@ spec fn positions_before(moves: [Int], kept: Int) -> List<List<Int>> {
   positions_before(moves[..moves.size - 1], kept) + [moves[..moves.size - 1]]
 }
 
-pub fn App.new(seed: u64, level: Level, earlier_stars: Size = 0) -> App {
-  claim result.seed == seed and result.level == level
-  claim result.layout == levels.deal(seed, level).layout
-  claim result.game.puzzle == levels.deal(seed, level).puzzle
-  claim result.game.moves.is_empty() and result.past().is_empty()
-  claim result.star is :to_be_won and result.stars() == earlier_stars
+pub fn App.new(seed: u64, level: Level) -> App {
+  claim result.seed == seed and result.first_level == level and result.level == level
+  claim result.star() is :to_be_won and result.stars() == 0
 
-  dealt = levels.deal(seed, level)
-  App { seed, level, layout: dealt.layout, game: Game.new(dealt.puzzle), earlier_stars }
+  as_dealt(seed, level, [:to_be_won], level)
 }
 
-// This run's total.
-pub fn App.stars(self) -> Size { @earlier_stars + Int(@star is :won) }
+// A run, at the start of one of the levels that it has reached.
+fn as_dealt(seed: u64, first_level: Level, take level_stars: List<Star>, level: Level) -> App {
+  require 0 <= level - first_level < level_stars.size
+  claim result.seed == seed and result.first_level == first_level
+  claim result.level_stars == level_stars and result.level == level
+  claim result.layout == levels.deal(seed, level).layout
+  claim result.game.puzzle == levels.deal(seed, level).puzzle
+  claim result.game.moves.is_empty() and result.past().is_empty() and result.help is none
 
-fn Star.settle(edit self, outcome: Star) {
-  if self is :to_be_won { self = outcome }
+  dealt = levels.deal(seed, level)
+  App { seed, first_level, level_stars, level, layout: dealt.layout, game: Game.new(dealt.puzzle) }
+}
+
+// The star of the map on screen.
+pub fn App.star(self) -> Star { @level_stars[@level - @first_level] }
+
+// This run's total.
+pub fn App.stars(self) -> Size { @level_stars.count(star => star is :won) }
+
+fn App.settle_star(edit self, outcome: Star) {
+  if @star() is :to_be_won { @level_stars[@level - @first_level] = outcome }
 }
 
 // A solved map stays solved, so that a stray key can't spoil it.
@@ -104,7 +118,7 @@ pub fn App.give(edit self, giver: Village, now: Duration) {
   @help = none
   @gave_at = now
   @game.give(giver)
-  if @game.is_solved() and @game.moves.size == @game.puzzle.par { @star.settle(:won) }
+  if @game.is_solved() and @game.moves.size == @game.puzzle.par { @settle_star(:won) }
 }
 
 // Takes back the last move, restart or return to par.
@@ -148,7 +162,7 @@ pub fn App.ask_for_hint(edit self) {
 
   hint = @game.hint() else return
   @help = :hint(hint)
-  @star.settle(:forfeited)
+  @settle_star(:forfeited)
 }
 
 // Goes back through the moves now standing, to the latest position where par was in reach.
@@ -161,7 +175,7 @@ pub fn App.back_to_par(edit self) {
       @help == Help.nothing_to_take_back and @game == old @game and @past() == (old self).past()
   }
 
-  @star.settle(:forfeited)
+  @settle_star(:forfeited)
   before = copy @game
   if @game.back_to_par() is some(culprit) {
     @help = :went_back(culprit)
@@ -176,10 +190,12 @@ pub fn App.back_to_par(edit self) {
 pub fn App.advance(edit self) {
   claim self
     == if (old @game).is_solved() {
-      App.new(old @seed, old @level + 1, (old self).stars())
+      as_dealt(@seed, @first_level, old @level_stars + [:to_be_won], old @level + 1)
     } else {
       old self
     }
 
-  if @game.is_solved() { self = App.new(@seed, @level + 1, @stars()) }
+  if @game.is_solved() {
+    self = as_dealt(@seed, @first_level, @level_stars + [:to_be_won], @level + 1)
+  }
 }

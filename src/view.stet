@@ -190,13 +190,13 @@ fn advice(hint: Hint, game: Game) -> List<Text> {
 
 // How par was made, on a map that's solved in par.
 fn credit(app: App) -> Str {
-  if app.star is :won { "with a star" } else { "with help" }
+  if app.star() is :won { "with a star" } else { "with help" }
 }
 
 fn verdict(app: App) -> List<Text> {
   extra = app.game.moves.size - app.game.puzzle.par
   if extra == 0 {
-    outcome = if app.star is :won {
+    outcome = if app.star() is :won {
       ", and this map has its star"
     } else {
       " with help, so there's no star"

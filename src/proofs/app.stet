@@ -39,19 +39,14 @@ pub fn undo_retraces_every_step(seed: u64, level: Level, actions: [Action], now:
 
 // Watches a map from its deal, as a referee would. After every action, the map has added one star
 // to the total if a move has solved it in par with no help before, and otherwise none.
-pub fn stars_are_earned(
-  seed: u64,
-  level: Level,
-  stars: Size,
-  actions: [Action],
-  now: Duration,
-) -> Bool {
+pub fn stars_are_earned(start: App, actions: [Action], now: Duration) -> Bool {
+  require start.star() is :to_be_won
   claim result
 
-  var app = App.new(seed, level, stars), had_help = false, has_earned = false
+  var app = copy start, had_help = false, has_earned = false
   for action in actions {
-    invariant app.earlier_stars == stars and (app.star is :won) == has_earned
-    invariant (app.star is :to_be_won) == not (had_help or has_earned)
+    invariant app.stars() == start.stars() + Int(has_earned) and (app.star() is :won) == has_earned
+    invariant (app.star() is :to_be_won) == not (had_help or has_earned)
 
     was_solved = app.game.is_solved()
     perform(edit app, action, now)
@@ -59,7 +54,7 @@ pub fn stars_are_earned(
 
     is_par = app.game.is_solved() and app.game.moves.size == app.game.puzzle.par
     if action is :give(_) and not was_solved and is_par and not had_help { has_earned = true }
-    if app.stars() != stars + Int(has_earned) { return false }
+    if app.stars() != start.stars() + Int(has_earned) { return false }
   }
 
   true
