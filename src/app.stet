@@ -44,8 +44,8 @@ pub type App {
 
   claim every method { @seed == old @seed and @first_level == old @first_level }
 
-  // Nothing but going on to the next level changes the map.
-  claim every method except [advance] {
+  // Nothing but going to another level changes the map.
+  claim every method except [advance, go_back] {
     @level == old @level and @layout == old @layout and @game.puzzle == old @game.puzzle
   }
 
@@ -186,16 +186,38 @@ pub fn App.back_to_par(edit self) {
   }
 }
 
-// Deals the next map, once this one is solved.
+fn App.is_on_furthest_level(self) -> Bool { @level - @first_level == @level_stars.size - 1 }
+
+pub fn App.can_advance(self) -> Bool { @game.is_solved() or not @is_on_furthest_level() }
+
+// Goes on one level. From the furthest, the map on screen has to be solved.
 pub fn App.advance(edit self) {
   claim self
-    == if (old @game).is_solved() {
+    == if old @level + 1 < @first_level + (old @level_stars).size {
+      as_dealt(@seed, @first_level, old @level_stars, old @level + 1)
+    } else if (old @game).is_solved() {
       as_dealt(@seed, @first_level, old @level_stars + [:to_be_won], old @level + 1)
     } else {
       old self
     }
 
-  if @game.is_solved() {
-    self = as_dealt(@seed, @first_level, @level_stars + [:to_be_won], @level + 1)
+  if not @can_advance() { return }
+  if @is_on_furthest_level() { @level_stars.push(:to_be_won) }
+  self = as_dealt(@seed, @first_level, @level_stars, @level + 1)
+}
+
+pub fn App.can_go_back(self) -> Bool { @level > @first_level }
+
+// Goes back one level, but no lower than the run started.
+pub fn App.go_back(edit self) {
+  claim self
+    == if old @level == @first_level {
+      old self
+    } else {
+      as_dealt(@seed, @first_level, old @level_stars, old @level - 1)
+    }
+
+  if @can_go_back() {
+    self = as_dealt(@seed, @first_level, @level_stars, @level - 1)
   }
 }

@@ -134,6 +134,9 @@ pub fn Table.restart(edit self) {
 
 pub fn Table.undo(edit self) { @positions.truncate(max(@positions.size - 1, 1)) }
 
+// Puts the map away until the next visit, when only its help and its star are remembered.
+pub fn Table.leave(edit self) { @positions.truncate(1) }
+
 pub fn in_words(held: Int) -> Text {
   if held < 0 { "short {-held}" } else { "has {held}" }
 }

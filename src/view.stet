@@ -40,12 +40,9 @@ fn handle_keys(edit app: App) {
     if is_letter_pressed(letter(village)) { app.give(village, ui.elapsed()) }
   }
 
-  if app.game.is_solved() {
-    if is_enter_pressed() { app.advance() }
-  } else if ui.is_pressed(:char('?')) {
-    app.ask_for_hint()
-  }
-
+  if not app.game.is_solved() and ui.is_pressed(:char('?')) { app.ask_for_hint() }
+  if app.can_advance() and is_enter_pressed() { app.advance() }
+  if app.can_go_back() and ui.is_pressed(:char('<')) { app.go_back() }
   if is_letter_pressed('U') or is_backspace_pressed() { app.undo() }
   if is_letter_pressed('R') { app.restart() }
   if is_letter_pressed('P') { app.back_to_par() }

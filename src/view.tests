@@ -76,9 +76,9 @@ test "a sack travels away from the giver down each road, and then the screen res
   expect session.next_timeout() is none
 }
 
-test "no sack travels after an undo, a restart or going back to par" {
+test "no sack travels after an undo, a restart, going back to par or a change of level" {
   var app = App.new(1, 1), session = ui.Session.new((80, 24))
-  session.send_keys(each("cbu", "cbr", "cbru", "abp", "abpu"))
+  session.send_keys(each("cbu", "cbr", "cbru", "abp", "abpu", "ad\rc<", "ad\r<c\r"))
   expect reader.read_map(render_now(edit session, edit app)).sacks_near.is_empty()
 }
 
@@ -269,10 +269,79 @@ test "the keypad's Enter works under tmux, which sends it as a line feed" {
   expect screen_after("ad\n") == with_one_star(screen_after("", level: 2))
 }
 
+// The screen without its list of keys, which depends on the levels that the run has reached.
+fn above_keys(screen: Str) -> Text { screen.lines()[..23].join("\n") }
+
+// Runs that start at level 2, and at level 1, and reach level 3 with no star.
+const from_2_to_3 = "ccde\r"
+const from_1_to_3 = "aad\rccde\r"
+
+fn expect_as_dealt(screen: Str, level: Int) {
+  expect above_keys(screen) == above_keys(screen_after("", level))
+}
+
+test "< gives another try at a map that was finished over par, which can still earn its star" {
+  back = "{from_2_to_3}<"
+  expect screen_after(back, level: 2).contains("Level 2   Moves 0   Par 3   Stars 0")
+  expect_on_level_2(back, 0, [-2, -1, 3, 2, 2], "Leave nobody short.")
+  expect screen_after("{back}u", level: 2) == screen_after(back, level: 2)
+  expect_stars("{back}ucde", 1, starred)
+  expect above_keys(screen_after("{back}ucde\r", level: 2))
+    == above_keys(with_one_star(screen_after("", level: 3)))
+}
+
+test "< changes nothing on the level that the run started at" {
+  expect_on_level_2("c<", 1, [-1, -1, 1, 3, 2], "C gave")
+  expect_stars("c<de", 1, starred)
+
+  keys = each("c", "c?", "cap", "cde", "{from_2_to_3}<c?")
+  after = each("", "u")
+  expect screen_after("{keys}<{after}", level: 2) == screen_after(keys + after, level: 2)
+}
+
+test "< and Enter show their maps as dealt, with no hint and nothing to undo" {
+  moved = "{from_2_to_3}b"
+  expect_on_level_2(moved, 1, [3, 1, 1, -1, -2, 2], "B gave")
+
+  more = each("", "?", "r", "ccp")
+  expect_as_dealt(screen_after("{moved}{more}<{each("", "u")}", level: 2), level: 2)
+  expect_as_dealt(screen_after("{moved}<{more}\r{each("", "u", "u\r")}", level: 2), level: 3)
+}
+
+test "< goes back as far as the first level, and Enter returns as far as the furthest" {
+  expect_as_dealt(screen_after("{from_1_to_3}<"), level: 2)
+  expect_as_dealt(screen_after("{from_1_to_3}<<<"), level: 1)
+  expect_as_dealt(screen_after("{from_1_to_3}<<<b\r"), level: 2)
+  expect_as_dealt(screen_after("{from_1_to_3}<<<b\r\r\r"), level: 3)
+}
+
+test "on the furthest level, Enter needs a solved map, even if it was solved on an earlier visit" {
+  expect_as_dealt(screen_after("aad\rccde<"), level: 1)
+  expect_as_dealt(screen_after("aad\rccde<\r\r"), level: 2)
+  expect_as_dealt(screen_after("aad\rccde<\r\rccde\r"), level: 3)
+}
+
+test "leaving a level doesn't take back its help, in either direction" {
+  expect_stars("{each("?cde", "ccdepde")}\r<cde", 0, helped)
+  expect_stars("{from_2_to_3}{each("?", "p")}<\r{par_on_level_3}", 0, helped)
+}
+
+test "help on one level doesn't count against another" {
+  expect_stars("{from_2_to_3}?<cde", 1, starred)
+  expect_stars("{from_2_to_3}<?\r{par_on_level_3}", 1, starred)
+}
+
+test "< and Enter leave the total of stars as it is, and no level gives a second" {
+  both = "cde\r{par_on_level_3}"
+  expect_stars("{both}{each("<", "<\r", "\r<<\r\r")}", 2, "Leave nobody short.")
+  expect_stars("{both}{each("<cde", "<?cde", "<\r{par_on_level_3}")}", 2, starred)
+}
+
 // The key that a byte stands for, as the other tests send it, or nothing if it has no job.
 fn usual_form(byte: u8) -> Text {
   match byte {
-    'a'..='l' | 'A'..='L' | 'p' | 'P' | 'r' | 'R' | 'u' | 'U' | '?' => "{Char(byte.lower_ascii())}"
+    'a'..='l' | 'A'..='L' | 'p' | 'P' | 'r' | 'R' | 'u' | 'U' | '?' | '<' =>
+      "{Char(byte.lower_ascii())}"
     0x08 | 0x7f => "u"
     '\n' | '\r' => "\r"
     else => ""
@@ -280,7 +349,8 @@ fn usual_form(byte: u8) -> Text {
 }
 
 test "every byte that a key can send does that key's job, and no other" {
-  (keys, level) = each(("ab", 10), ("ad", 1))  // in play on the largest map, and solved
+  // In play on the largest map, solved, and between two other levels.
+  (keys, level) = each(("ab", 10), ("ad", 1), ("{from_1_to_3}<c", 1))
   byte = u8(each(0..128))
   expect screen_after("{keys}{Char(byte)}", level) == screen_after(keys + usual_form(byte), level)
 }
@@ -390,6 +460,7 @@ type Step =
   | best_move
   | back_to_par
   | enter
+  | go_back
   | wait
 
 type Steps = List<Step> where it.size <= 40
@@ -402,7 +473,8 @@ type Trial {
   session: ui.Session,
   table: model.Table,
   answer: Answer? = none,
-  earlier_stars: Int = 0,
+  // The other levels that the run has visited.
+  put_away: Map<Int, model.Table> = Map(),
 }
 
 // What's on show from the last ? or p.
@@ -416,6 +488,18 @@ fn table_for(seed: u64, level: Int) -> model.Table {
 fn Trial.press(edit self, keys: Str) -> Frame {
   @session.send_keys(keys)
   render_frame(edit @session, edit @app)
+}
+
+fn Trial.can_go_on(self) -> Bool { @table.is_solved() or @put_away.has(@level + 1) }
+
+fn Trial.can_go_back(self) -> Bool { @put_away.has(@level - 1) }
+
+fn Trial.visit(edit self, level: Int) {
+  @table.leave()
+  @put_away[@level] = @table
+  @table = @put_away.swap_remove(level) else table_for(@seed, level)
+  @level = level
+  @answer = none
 }
 
 // Returns the screen after the step.
@@ -456,14 +540,12 @@ fn Trial.take_step(edit self, step: Step) -> Frame {
       @press("p")
     }
     :enter => {
-      if @table.is_solved() {
-        @answer = none
-        @earlier_stars += Int(@table.has_star)
-        @level += 1
-        @table = table_for(@seed, @level)
-      }
-
+      if @can_go_on() { @visit(@level + 1) }
       @press("\r")
+    }
+    :go_back => {
+      if @can_go_back() { @visit(@level - 1) }
+      @press("<")
     }
     :wait => {
       @session.advance(travel_time / 2)
@@ -523,7 +605,7 @@ fn Trial.expect_agreement(self, frame: Frame) {
     expect seen.stocks[model.letter_of(village)] == model.in_words(held)
   }
 
-  stars = @earlier_stars + Int(@table.has_star)
+  stars = @put_away.count((_, other) => other.has_star) + Int(@table.has_star)
   score = "Level {@level}   Moves {present.moves.size}   Par {@table.par}   Stars {stars}"
   expect screen.contains("{score}\n")
   expect screen.contains("Nobody is short!") == @table.is_solved()
@@ -595,6 +677,23 @@ test "it still agrees about stars, whatever comes before, during and after a par
   }
 
   _ = play_beside_model(seed, 1 + level % 3, steps)
+}
+
+// Random steps seldom leave the first level. These solve two maps over par, with seed 1.
+fn steps_from_1_to_3() -> List<Step> {
+  from_1_to_3.bytes.map(key => if key == '\r' { Step.enter } else { Step.give(key - 'a') })
+}
+
+test "it still agrees while going back and forth, with attempts at par on the way" (
+  visits: [(Bool, Step, Bool); 6],
+) {
+  var steps = steps_from_1_to_3()
+  for (goes_back, step, solves) in visits {
+    steps += [if goes_back { :go_back } else { :enter }, step]
+    if solves { steps += List.filled(4, Step.best_move) }
+  }
+
+  _ = play_beside_model(1, 1, steps)
 }
 
 // Canceling A's moves takes a hint for each of the others.
