@@ -64,20 +64,41 @@ fn is_backspace_pressed() -> Bool {
   ui.is_pressed(:backspace) or ui.is_pressed(:char('h'), mods: :ctrl)
 }
 
+table Command | full: Str          | brief: Str   | briefest: Str {
+  hint        | "? hint"           | "? hint"     | "? hint"
+  advance     | "enter next"       | "enter next" | "enter go"
+  go_back     | "< previous level" | "< back"     | "< back"
+  undo        | "u undo"           | "u undo"     | "u undo"
+  restart     | "r restart"        | "r restart"  | "r reset"
+  back_to_par | "p back to par"    | "p par"      | "p par"
+  quit        | "q quit"           | "q quit"     | "q quit"
+}
+
+fn is_offered(command: Command, app: App) -> Bool {
+  match command {
+    :hint => not app.game.is_solved()
+    :advance => app.can_advance()
+    :go_back => app.can_go_back()
+    :undo | :restart | :back_to_par | :quit => true
+  }
+}
+
+fn key_wordings(commands: [Command]) -> List<Text> {
+  [
+    commands.map(command => command.full).join("  "),
+    commands.map(command => command.brief).join("  "),
+    commands.map(command => command.brief).join(" "),
+    commands.map(command => command.briefest).join(" "),
+  ]
+}
+
 // `ui.key_help` has just one wording, which would wrap under the narrowest map.
 fn list_keys(app: App, columns: Size) {
-  (first, brief) = if app.game.is_solved() {
-    ("enter next", "enter go")
-  } else {
-    ("? hint", "? hint")
-  }
-
-  wordings = [
-    "{first}  u undo  r restart  p back to par  q quit",
-    "{first}  u undo  r restart  p par  q quit",
-    "{first} u undo r restart p par q quit",
-    "{brief} u undo r reset p par q quit",
-  ]
+  // Where no wording has room for them all, Enter goes if the map is unsolved, and then < does.
+  offered = Command.all.filter(command => is_offered(command, app))
+  fewer = offered.filter(command => command is not :advance or app.game.is_solved())
+  fewest = fewer.filter(command => command is not :go_back)
+  wordings = key_wordings(offered) + key_wordings(fewer) + key_wordings(fewest)
 
   var runs = List<tui.Run>()
   for word in fitted(wordings, columns).split(' ') {

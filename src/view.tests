@@ -29,6 +29,8 @@ fn screen_after(keys: Str, level: Int = 1, size: (Int, Int) = (80, 24)) -> Text 
 
 fn with_one_star(screen: Str) -> Text { screen.replace("Stars 0", "Stars 1") }
 
+fn with_way_back(screen: Str) -> Text { screen.replace("u undo", "< previous level  u undo") }
+
 fn stocks_after(keys: Str) -> List<Text> {
   stocks = reader.read_map(screen_after(keys)).stocks
   "ABCD".char_list().map(village => stocks[village])
@@ -111,7 +113,7 @@ test "undo takes back a restart, and then the moves before it" {
 }
 
 test "undo stops at the start of a new map" {
-  expect screen_after("brad\ruu") == with_one_star(screen_after("", level: 2))
+  expect screen_after("brad\ruu") == with_way_back(with_one_star(screen_after("", level: 2)))
 }
 
 test "a solved map ignores the villages' keys" { expect screen_after("adc") == screen_after("ad") }
@@ -266,7 +268,7 @@ test "Enter deals the next map, but only once this one is solved" {
 }
 
 test "the keypad's Enter works under tmux, which sends it as a line feed" {
-  expect screen_after("ad\n") == with_one_star(screen_after("", level: 2))
+  expect screen_after("ad\n") == with_way_back(with_one_star(screen_after("", level: 2)))
 }
 
 // The screen without its list of keys, which depends on the levels that the run has reached.
@@ -319,6 +321,36 @@ test "on the furthest level, Enter needs a solved map, even if it was solved on 
   expect_as_dealt(screen_after("aad\rccde<"), level: 1)
   expect_as_dealt(screen_after("aad\rccde<\r\r"), level: 2)
   expect_as_dealt(screen_after("aad\rccde<\r\rccde\r"), level: 3)
+}
+
+fn keys_after(keys: Str, level: Int) -> List<Text> {
+  keys_in(screen_after(keys, level).lines()[23])
+}
+
+test "the list has < and Enter just when they'd do something" {
+  expect keys_after("c<", level: 2) == ["?", "u", "r", "p", "q"]
+  expect keys_after("{from_2_to_3}b", level: 2) == ["?", "<", "u", "r", "p", "q"]
+  expect keys_after("{from_2_to_3}b<", level: 2) == ["?", "enter", "u", "r", "p", "q"]
+  expect keys_after("aad\rccde<\r", level: 1) == ["?", "<", "u", "r", "p", "q"]
+  expect screen_after("aad\rccde").lines()[23]
+    == "enter next  < previous level  u undo  r restart  p back to par  q quit"
+  expect screen_after("{from_1_to_3}<<<b\r").lines()[23]
+    == "? hint  enter next  < previous level  u undo  r restart  p back to par  q quit"
+}
+
+test "a narrow list leaves out Enter on an unsolved map, and then <, only for want of room" {
+  (keys, columns, list) = each(
+    ("<", 50, "? hint enter go < back u undo r reset p par q quit"),
+    ("<", 49, "? hint  < back  u undo  r restart  p par  q quit"),
+    ("<", 41, "? hint < back u undo r reset p par q quit"),
+    ("<", 40, "? hint  u undo  r restart  p par  q quit"),
+    ("<<", 43, "? hint enter go u undo r reset p par q quit"),
+    ("<<", 42, "? hint  u undo  r restart  p par  q quit"),
+    ("<cde", 43, "enter go < back u undo r reset p par q quit"),
+    ("<cde", 37, "enter go u undo r reset p par q quit"),
+  )
+
+  expect screen_after(from_1_to_3 + keys, size: (columns, 24)).lines()[23] == list
 }
 
 test "leaving a level doesn't take back its help, in either direction" {
@@ -611,6 +643,10 @@ fn Trial.expect_agreement(self, frame: Frame) {
   expect screen.contains("Nobody is short!") == @table.is_solved()
   expect screen.contains(@expected_message())
 
+  keys = keys_in(screen.lines()[23])
+  expect keys.has("enter") == @can_go_on() and keys.has("<") == @can_go_back()
+  expect keys.has("?") == not @table.is_solved()
+
   hinted = hinted_village(screen)
   shows_hint = @answer is some(:hint)
   last_giver = if shows_hint { none } else { present.moves.last() }
@@ -748,7 +784,13 @@ fn Trial.expect_whole_words_at_every_width(edit self) {
     lines = screen.lines()
     expect lines[0].words().list().join(" ").ends_with(score)
     expect lines[rows - 2].ends_with(".") and facts_in(lines[rows - 2]) == facts_in(wide[22])
-    expect keys_in(lines[rows - 1]) == keys_in(wide[23]) and lines[rows - 1].ends_with("q quit")
+
+    // It takes 50 columns to list every key.
+    keys = keys_in(lines[rows - 1])
+    optional: List<Text> = if @app.game.is_solved() { ["<"] } else { ["<", "enter"] }
+    expect keys
+      == keys_in(wide[23]).filter(key => keys.has(key) or columns >= 50 or not optional.has(key))
+    expect lines[rows - 1].ends_with("q quit")
   }
 }
 
@@ -769,5 +811,11 @@ test "each kind of message is whole on the narrowest map, even with a number in 
   unsolved: List<Text> = ["", "b", "?", "b?", "p", "bp", "{mess}?"]
   solved: List<Text> = ["ad", "?ad", "adp", "?adp", "aad", "{wasted}ad"]
   _ = trial.press(each(unsolved + solved))
+  trial.expect_whole_words_at_every_width()
+}
+
+test "the words are whole on a level that's been gone back to, with each mix of keys" {
+  var trial = play_beside_model(1, 1, steps_from_1_to_3())
+  _ = trial.press(each("", "<", "<?", "<cde", "<<", "<<ad"))
   trial.expect_whole_words_at_every_width()
 }
