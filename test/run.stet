@@ -1,5 +1,6 @@
-// Plays the built program, PROGRAM, on a terminal of its own: ten maps by their hints, and then a
-// hint and a return to par on the largest map after a huge mess.
+// Plays the built program, PROGRAM, on a terminal of its own: ten maps by their hints, back through
+// them all, and then a hint and a return to par on the largest map after a huge mess. A second run
+// goes back a level with no seed.
 import exec
 import net
 import tasks
@@ -26,6 +27,16 @@ fn word_after(shown: Str, words: Str) -> Text {
   rest.words().first() else panic("nothing follows {words}")
 }
 
+// Types these keys, and returns the rows of the map once this level shows with no moves.
+fn Player.go_to(edit self, keys: Str, level: Int) -> Text {
+  @press(keys, "Level {level}   Moves 0").lines()[1..22].join("\n")
+}
+
+fn Player.return_to(edit self, keys: Str, level: Int, map: Str) {
+  shown = @go_to(keys, level)
+  if shown != map { panic("level {level} was {map}, but now it's {shown}") }
+}
+
 // Following hints from the start has to make par exactly.
 fn Player.solve_by_hints(edit self, level: Int) {
   start = @press("", "Level {level}   Moves 0")
@@ -38,7 +49,8 @@ fn Player.solve_by_hints(edit self, level: Int) {
   _ = @press("", "You made par with help")
 }
 
-fn main() {
+// Starts the program with this seed or none, lets `play` use it, and quits.
+fn with_program<E>(level: Int, seed: Int?, play: fn(edit Player) fails E) {
   program = Env.get("PROGRAM") else panic("PROGRAM isn't set")
   options = exec.Start {
     input: :terminal,
@@ -48,13 +60,31 @@ fn main() {
     input_permit: exec.any_input(),
   }
 
-  :started(child) = exec.start("{program} --seed 1", options) else panic("it didn't start")
+  outcome = match seed {
+    some(chosen) => exec.start("{program} --level {level} --seed {chosen}", options)
+    none => exec.start("{program} --level {level}", options)
+  }
+
+  :started(child) = outcome else panic("it didn't start")
   terminal = Exec.stream(child, :input) else panic("it has no terminal")
   var player = Player { terminal, screen: tui.Pane.new(80, 24, 0) }
+  play(edit player)
+  player.terminal.add("q".bytes)
+
+  // Read to the end, since it can't end while the terminal's buffer is full.
+  while tasks.limit_waits(10s, () => player.terminal.next()) is not none {}
+  if not exec.wait_for_end(child) is :exited(0) { panic("it didn't end cleanly") }
+}
+
+fn play_from_the_start(edit player: Player) {
+  var maps: List<Text> = [player.go_to("", 1)]
   for level in 1..=10 {
     player.solve_by_hints(level)
-    _ = player.press("\r", "Level {level + 1} ")
+    maps.push(player.go_to("\r", level + 1))
   }
+
+  for level in reverse 1..11 { player.return_to("<", level, maps[level - 1]) }
+  for level in 2..=11 { player.return_to("\r", level, maps[level - 1]) }
 
   // The keys go in batches, since the terminal's buffer is small.
   for sent in 100..=mess_size by 100 { _ = player.press("a".repeat(100), "Moves {sent} ") }
@@ -63,9 +93,19 @@ fn main() {
   _ = player.press("u", "Moves {mess_size} ")
   _ = player.press("r", "Moves 0 ")
   _ = player.press("u", "Moves {mess_size} ")
-  player.terminal.add("q".bytes)
+  player.return_to("<", 10, maps[9])
+  player.return_to("\r", 11, maps[10])
+}
 
-  // Read to the end, since it can't end while the terminal's buffer is full.
-  while tasks.limit_waits(10s, () => player.terminal.next()) is not none {}
-  if not exec.wait_for_end(child) is :exited(0) { panic("it didn't end cleanly") }
+fn go_back_from_level_11(edit player: Player) {
+  tenth = player.go_to("", 10)
+  player.solve_by_hints(10)
+  eleventh = player.go_to("\r", 11)
+  player.return_to("<", 10, tenth)
+  player.return_to("\r", 11, eleventh)
+}
+
+fn main() {
+  with_program(level: 1, seed: 1, play: (edit player) => play_from_the_start(edit player))
+  with_program(level: 10, seed: none, play: (edit player) => go_back_from_level_11(edit player))
 }
