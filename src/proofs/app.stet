@@ -1,21 +1,41 @@
-// Why undo and stars can be trusted after any mix of moves, restarts, hints, returns to par and
-// undos.
+// Why undo, stars and levels can be trusted after any mix of moves, restarts, hints, returns to
+// par, undos and changes of level.
 part of app
 
-pub type Action = give(Village) | undo | restart | ask_for_hint | back_to_par
+pub type Action = give(Village) | undo | restart | ask_for_hint | back_to_par | advance | go_back
 
 fn perform(edit app: App, action: Action, now: Duration) {
+  // Only the star of the level on screen can change, and a new level's is still to be won.
+  claim every at, star in app.level_stars {
+    if at >= (old app.level_stars).size {
+      star is :to_be_won
+    } else {
+      app.first_level + at == old app.level or star == (old app.level_stars)[at]
+    }
+  }
+
+  // A change of level settles no star.
+  claim if action is :advance | :go_back {
+    app.stars() == (old app).stars()
+      and app.level_stars[old app.level - app.first_level] == (old app).star()
+  } else {
+    app.level == old app.level
+      and app.stars() - Int(app.star() is :won) == (old app).stars() - Int((old app).star() is :won)
+  }
+
   match action {
     :give(giver) => if giver < app.game.sacks.size { app.give(giver, now) }
     :restart => app.restart()
     :ask_for_hint => app.ask_for_hint()
     :back_to_par => app.back_to_par()
     :undo => app.undo()
+    :advance => app.advance()
+    :go_back => app.go_back()
   }
 }
 
 // Keeps a copy of the game from before each action that changes it. Every undo brings back the
-// latest copy exactly, and does nothing once they're used up.
+// latest copy exactly, and does nothing once they're used up. A change of level drops them all.
 pub fn undo_retraces_every_step(seed: u64, level: Level, actions: [Action], now: Duration) -> Bool {
   claim result
 
@@ -25,10 +45,12 @@ pub fn undo_retraces_every_step(seed: u64, level: Level, actions: [Action], now:
     invariant app.past().size == copies.size
     invariant every at in 0..copies.size { app.past()[at] == copies[at].moves }
 
-    before = copy app.game
+    (before, level_before) = (copy app.game, app.level)
     perform(edit app, action, now)
     if action is :undo {
       if app.game != (copies.pop() else before) { return false }
+    } else if app.level != level_before {
+      copies.clear()
     } else if app.game != before {
       copies.push(before)
     }
@@ -37,25 +59,75 @@ pub fn undo_retraces_every_step(seed: u64, level: Level, actions: [Action], now:
   true
 }
 
-// Watches a map from its deal, as a referee would. After every action, the map has added one star
-// to the total if a move has solved it in par with no help before, and otherwise none.
-pub fn stars_are_earned(start: App, actions: [Action], now: Duration) -> Bool {
-  require start.star() is :to_be_won
+// Watches a whole run, as a referee would. After every action, the total is the number of levels
+// that a move has solved in par with no help on that level before, on this visit or any other.
+pub fn stars_are_earned(seed: u64, first: Level, actions: [Action], now: Duration) -> Bool {
   claim result
 
-  var app = copy start, had_help = false, has_earned = false
+  var app = App.new(seed, first), helped = Set<Int>(), earned = Set<Int>()
   for action in actions {
-    invariant app.stars() == start.stars() + Int(has_earned) and (app.star() is :won) == has_earned
-    invariant (app.star() is :to_be_won) == not (had_help or has_earned)
+    invariant app.first_level == first and app.stars() == earned.size
+    invariant every level in helped { level < first + app.level_stars.size }
+    invariant every level in earned { level < first + app.level_stars.size }
+    invariant every at, star in app.level_stars {
+      (star is :won) == earned.has(first + at)
+        and (star is :to_be_won) == not (helped.has(first + at) or earned.has(first + at))
+    }
 
     was_solved = app.game.is_solved()
     perform(edit app, action, now)
-    if action is :back_to_par or (action is :ask_for_hint and not was_solved) { had_help = true }
+    if action is :back_to_par or (action is :ask_for_hint and not was_solved) {
+      helped.add(app.level)
+    }
 
     is_par = app.game.is_solved() and app.game.moves.size == app.game.puzzle.par
-    if action is :give(_) and not was_solved and is_par and not had_help { has_earned = true }
-    if app.stars() != start.stars() + Int(has_earned) { return false }
+    if action is :give(_) and not was_solved and is_par and not helped.has(app.level) {
+      earned.add(app.level)
+    }
+
+    if app.stars() != earned.size or (app.star() is :won) != earned.has(app.level) { return false }
   }
 
   true
 }
+
+// Notes each level that's seen solved. The run is never below its first level, or past one that
+// isn't noted.
+pub fn no_level_is_skipped(seed: u64, first: Level, actions: [Action], now: Duration) -> Bool {
+  claim result
+
+  var app = App.new(seed, first), solved = Set<Int>()
+  for action in actions {
+    invariant app.first_level == first
+    invariant every level in first..first + app.level_stars.size - 1 { solved.has(level) }
+
+    if app.game.is_solved() { solved.add(app.level) }
+    perform(edit app, action, now)
+    if app.level < first { return false }
+    for passed in first..app.level {
+      if not solved.has(passed) { return false }
+    }
+  }
+
+  true
+}
+
+// Keeps the map that each level had when it was first seen. It has that map whenever it's seen
+// again.
+pub fn levels_keep_their_maps(seed: u64, first: Level, actions: [Action], now: Duration) -> Bool {
+  claim result
+
+  var app = App.new(seed, first), seen = Map<Level, levels.Deal>()
+  for action in actions {
+    invariant app.seed == seed and app.map() == levels.deal(seed, app.level)
+    invariant every level, map in seen { map == levels.deal(seed, level) }
+
+    if not seen.has(app.level) { seen[app.level] = app.map() }
+    perform(edit app, action, now)
+    if seen.get(app.level) is some(map) and map != app.map() { return false }
+  }
+
+  true
+}
+
+fn App.map(self) -> levels.Deal { levels.Deal { layout: @layout, puzzle: @game.puzzle } }
