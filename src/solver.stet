@@ -104,6 +104,7 @@ fn Problem.lower_until_solved(self, edit ceiling: List<Int>, fixed: Size) -> Boo
   }
 
   while ceiling.any(count => count >= 0) and ceiling.all(count => count >= -@max_moves) {
+    // The ceiling only ever comes down.
     invariant every village in 0..ceiling.size { ceiling[village] <= (old ceiling)[village] }
     invariant every tally: Tally {
       if is_wanted(self, tally.counts) and is_under(tally.counts, old ceiling, fixed) {

@@ -123,8 +123,8 @@ proof fn counts_below(fewer: [Int], more: [Int], limit: Int) {
 
   if limit > 0 {
     counts_below(fewer, more, limit - 1)
-    count_splits(fewer, limit)
-    count_splits(more, limit)  // Both counts split in the same way.
+    count_splits(fewer, limit)  // This sets the last village's moves apart from the rest.
+    count_splits(more, limit)   // Both counts split in the same way.
   }
 }
 
