@@ -78,6 +78,9 @@ spec fn positions_before(moves: [Int], kept: Int) -> List<List<Int>> {
 
 pub fn App.new(seed: u64, level: Level) -> App {
   claim result.seed == seed and result.first_level == level and result.level == level
+  claim result.layout == levels.deal(seed, level).layout
+  claim result.game.puzzle == levels.deal(seed, level).puzzle
+  claim result.game.moves.is_empty() and result.past().is_empty()
   claim result.star() is :to_be_won and result.stars() == 0
 
   as_dealt(seed, level, [:to_be_won], level)
