@@ -12,7 +12,9 @@ The maps grow over ten levels, from 4 villages with no loops and 4 sacks to spar
 
 **Back to par.** Par is *in reach* while the moves you've made, plus the best finish from there, equal par. After a slip, p takes you back to the latest position where it was, and names the village whose move lost it. It works on a map that you've solved over par too. A hint also tells you when par is out of reach.
 
-**Stars.** A map earns a star when you solve it in par with no help on it so far. Help is any hint, or any press of p, even one that takes nothing back. Undo and restart are free, but they don't take back help. A map earns one star at most, which you keep, and the heading shows this run's total. You can go on without one.
+**Stars.** A map earns a star when you solve it in par with no help on it so far. Help is any hint, or any press of p, even one that takes nothing back. Undo, restart and going back a level are free, but they don't take back help. A map earns one star at most, which you keep, and the heading shows this run's total. You can go on without one.
+
+**Going back a level.** `<` goes to the level before, whether or not this map is solved, and no lower than the level that you started at. You get the same map, as it was dealt, so one that you finished over par with no help can still earn its star. Enter takes you forward again, solved or not, up to the furthest level that you've reached. To go on from there, the map on screen has to be solved. Either key drops your moves on the map that you leave, and undo doesn't bring them back.
 
 ## Playing
 
@@ -29,7 +31,8 @@ It needs a UTF-8 terminal. Every map fits in 80 by 24.
 | p | Goes back to where par was last in reach |
 | u or Backspace | Takes back a move, a restart or a whole p |
 | r | Restarts this map |
-| Enter | Deals the next map, once this one is solved |
+| < | Goes back one level |
+| Enter | Goes on one level. On the furthest that you've reached, the map has to be solved |
 | q | Quits |
 
 ## What's proved
@@ -40,9 +43,11 @@ These hold for every seed, map and position, in any call that returns. So they l
 - From level 3 on, no sequence of moves that always picks a richest village makes par.
 - An unsolved position always has a hint, whatever moves led to it. Following hints solves the puzzle, in the fewest moves possible from there. The hint that's kept for the screen is always the one for the present position.
 - Going back to par keeps the longest start of your moves from which par can still be made, and picks out the giver of the first move that it drops. If par is in reach or made, it changes no position and adds nothing to undo. The test of whether par is in reach is exact.
-- After any mix of moves, restarts, hints, returns to par and undos, a map has added one star to the total if a move solved it in par with no help before, and otherwise none. The next map starts with the same total, and no help against it.
-- A restart goes back to the start of the same map. After any such mix, each undo takes back the latest move, restart or return to par that still stands, and puts the sacks and the moves back exactly as they were. It stops only at the map's start.
-- A map depends only on the seed and the level. The game goes on only from a solved map, to the next level with the same seed.
+- After any mix of moves, restarts, hints, returns to par, undos and changes of level, a level has added one star to the total if a move solved it in par with no help on it before, on that visit or an earlier one. Otherwise it has added none.
+- A restart goes back to the start of the same map. After any such mix, each undo takes back the latest move, restart or return to par that still stands, and puts the sacks and the moves back exactly as they were. It stops only at the start of this visit to the map.
+- A map depends only on the seed and the level. Within a run, a level always has the same map, however you come to it.
+- You never get past a level that you haven't solved in this run, or below the one that you started at.
+- Going back moves one level down from any level but the run's first. Going on moves one level up from any below the furthest, and from the furthest if its map is solved. Either starts its map as dealt, with no moves, no hint and nothing to undo. Where they don't move, they change nothing.
 - A map has its level's villages, spare grain and par. It has 12 villages at most, and none starts with more than 6 sacks or more than 6 short. Par rises at each level up to the tenth, and no later level has fewer villages or more to spare.
 - The villages and roads that are handed to the screen are the ones that are played on. At any terminal size that fits the map, each village gets a box that's wholly in the map's area and clear of the others. Each road gets a route from one of its villages to the other, which touches no third box and crosses no other road.
 
@@ -50,12 +55,12 @@ The proofs stop at the screen and the keyboard. They say where the boxes and roa
 
 ## What's only tested
 - What's drawn. Tests trace the roads back from the screen's text, for random maps and terminal sizes, with and without a hint or a traveling sack. Others read which village and roads are lit, and the dots and rings in a large box.
-- The keys and the words. Random runs of keys on random maps are played beside a plain model. After every key, the roads, the sacks, the score with its stars, the message and the lit village have to agree. That covers when a hint or a verdict offers p, and whether a verdict speaks of a star or of help. Every ASCII byte is also sent, and has to do its key's job or nothing.
-- That the terminal size which it asks for is the right one, and that every level fits 80 by 24. Wherever the map fits, the score, the message and the list of keys aren't cut off.
+- The keys and the words. Random runs of keys on random maps are played beside a plain model. After every key, the roads, the sacks, the score with its stars, the message, the lit village and whether ?, `<` and Enter are listed have to agree. That covers when a hint or a verdict offers p, and whether a verdict speaks of a star or of help. Every ASCII byte is also sent, and has to do its key's job or nothing.
+- That the terminal size which it asks for is the right one, and that every level fits 80 by 24. Wherever the map fits, the score, the message and the list of keys aren't cut off. Under 50 columns, the list may leave out `<`, and Enter on an unsolved map.
 - That `--seed` and `--level` choose the map, and that two runs without a seed get different maps. For three seeds, levels 1 and 2 are compared with the maps that they had before there were traps.
-- That the dealer finds a map, and that it's connected and has its level's loops. The dealer tries random maps until one has the right par and, from level 3 on, a trap. That a new map and p come with no wait was only timed by hand.
+- That the dealer finds a map, and that it's connected and has its level's loops. The dealer tries random maps until one has the right par and, from level 3 on, a trap. That a map and p come with no wait was only timed by hand.
 
-Par is also compared with a brute-force search on levels 1 to 7, and traps with a plain greedy player on levels 3 to 11 and 1,000,000. test/run.stet plays the built program through ten maps and a mess of 10,000 moves.
+Par is also compared with a brute-force search on levels 1 to 7, and traps with a plain greedy player on levels 3 to 11 and 1,000,000. test/run.stet plays the built program through ten maps, back and forward through them all, and a mess of 10,000 moves. It also goes back a level in a run with no seed.
 
 ## What's checked as it runs
 Nothing is proved about panics. An index or a count that the compiler couldn't show to be in range is checked where it's used. If one fails while a key is handled, the game goes back to how it was before that key.
@@ -67,8 +72,8 @@ Nothing is proved about panics. An index or a count that the compiler couldn't s
 | solver.stet | The fewest moves from a position |
 | trap.stet | Whether always picking a richest village can make par |
 | game.stet | A puzzle and its par, undo, hints and going back to par |
-| proofs/ | The lemmas for the solver, traps and the game, and the claims about undo, stars and where roads run |
+| proofs/ | The lemmas for the solver, traps and the game, and the claims about undo, stars, changing levels and where roads run |
 | atlas.stet, levels.stet | Random road maps, and the table of difficulty |
-| app.stet | The level, the help on show, stars, and the attempts that undo returns to |
+| app.stet | The levels reached and their stars, the help on show, and the attempts that undo returns to |
 | picture.stet, view.stet, main.stet | Drawing the map, the screen and its keys, and starting up |
 | model.tests, reader.tests | For the tests: a plain version of the game, and a reader of screens |
