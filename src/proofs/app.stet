@@ -5,6 +5,12 @@ part of app
 pub type Action = give(Village) | undo | restart | ask_for_hint | back_to_par | advance | go_back
 
 fn perform(edit app: App, action: Action, now: Duration) {
+  // A new level is reached only from the furthest, and only if its map is solved.
+  claim app.first_level == old app.first_level
+  claim app.level_stars.size
+    == (old app.level_stars).size
+      + Int(action is :advance and (old app).is_on_furthest_level() and (old app.game).is_solved())
+
   // Only the star of the level on screen can change, and a new level's is still to be won.
   claim every at, star in app.level_stars {
     if at >= (old app.level_stars).size {
