@@ -36,22 +36,25 @@ It needs a UTF-8 terminal. Every map fits in 80 by 24.
 | q | Quits |
 
 ## What's proved
-These hold for every seed, map and position, in any call that returns. So they leave out running out of memory, overflowing a 64-bit count, and a dealer that never finds a map.
+These hold for every seed, map and position, and after any mix of moves, restarts, hints, returns to par, undos and changes of level.
 
-- Giving sends one sack down each of the giver's roads. No grain appears or vanishes, and only the giver loses any. A village can always give, until the map is solved.
-- Every puzzle starts with a shortage, and can be solved in exactly par moves. No sequence of moves solves it in fewer.
-- From level 3 on, no sequence of moves that always picks a richest village makes par.
-- An unsolved position always has a hint, whatever moves led to it. Following hints solves the puzzle, in the fewest moves possible from there. The hint that's kept for the screen is always the one for the present position.
-- Going back to par keeps the longest start of your moves from which par can still be made, and picks out the giver of the first move that it drops. If par is in reach or made, it changes no position and adds nothing to undo. The test of whether par is in reach is exact.
-- After any mix of moves, restarts, hints, returns to par, undos and changes of level, a level has added one star to the total if a move solved it in par with no help on it before, on that visit or an earlier one. Otherwise it has added none.
-- A restart goes back to the start of the same map. After any such mix, each undo takes back the latest move, restart or return to par that still stands, and puts the sacks and the moves back exactly as they were. It stops only at the start of this visit to the map.
-- A map depends only on the seed and the level. Within a run, a level always has the same map, however you come to it.
-- You never get past a level that you haven't solved in this run, or below the one that you started at.
-- Going back moves one level down from any level but the run's first. Going on moves one level up from any below the furthest, and from the furthest if its map is solved. Either starts its map as dealt, with no moves, no hint and nothing to undo. Where they don't move, they change nothing.
-- A map has its level's villages, spare grain and par. It has 12 villages at most, and none starts with more than 6 sacks or more than 6 short. Par rises at each level up to the tenth, and no later level has fewer villages or more to spare.
-- The villages and roads that are handed to the screen are the ones that are played on. At any terminal size that fits the map, each village gets a box that's wholly in the map's area and clear of the others. Each road gets a route from one of its villages to the other, which touches no third box and crosses no other road.
+- **Giving** sends one sack down each of the giver's roads. No grain appears or vanishes, and only the giver loses any. A village can always give, until the map is solved.
+- **Par.** Every map starts with a shortage, and can be solved in exactly par moves, but never in fewer.
+- **Traps.** From level 3 on, you can't make par by always picking a richest village.
+- **Hints.** An unsolved position always has a hint, and a hint is always for the position that you're in now. Following hints solves the map in the fewest moves possible from there.
+- **Back to par** takes back just enough of your latest moves to put par in reach, and names the village whose move lost it. If par is in reach or made, it takes nothing back and adds nothing to undo. The game is never wrong about whether par is in reach.
+- **Stars.** A level gives one star if you solve it in par before any help on it, counting help on earlier visits. It gives no others.
+- **Restart** goes back to the start of the same map.
+- **Undo** takes back the latest move, restart or return to par that you haven't undone, and puts the sacks and the moves back exactly as they were. It stops only at the start of this visit to the map.
+- **The same map.** A map depends only on the seed and the level. So within a run, a level always has the same map, however you come to it.
+- **No skipping.** You never get past a level that you haven't solved in this run, or below the one that you started at.
+- **Changing level.** You can go back one level from any but the run's first. You can go on one level from any below the furthest that you've reached, and from the furthest while its map is solved. You arrive at the map as it was dealt, with no moves, no hint and nothing to undo. At any other time, trying changes nothing.
+- **Difficulty.** A map has the number of villages, the spare grain and the par that are set for its level. It has 12 villages at most, and none starts with more than 6 sacks or more than 6 short. Par rises at each level up to the tenth. No level has fewer villages, or more to spare, than an earlier one.
+- **Clear roads.** A map's plan has just the villages and roads that are played on. In any space that's large enough, each village gets a box that's wholly inside it and clear of the others. Each road gets a route between its two villages, which touches no third box and crosses no other road.
 
-The proofs stop at the screen and the keyboard. They say where the boxes and roads belong, but not that they're drawn there, and what each action does, but not which key calls it.
+The proofs leave out two things:
+- The screen and the keyboard. It's only tested that each key calls the right action, that the map gets enough of the terminal and is drawn as planned, and that the words and numbers on screen are the game's own.
+- A step that crashes or never ends, as by running out of memory, overflowing a 64-bit count, failing a check (see below), or searching forever for a map to deal.
 
 ## What's only tested
 - What's drawn. Tests trace the roads back from the screen's text, for random maps and terminal sizes, with and without a hint or a traveling sack. Others read which village and roads are lit, and the dots and rings in a large box.
