@@ -369,6 +369,15 @@ test "< and Enter leave the total of stars as it is, and no level gives a second
   expect_stars("{both}{each("<cde", "<?cde", "<\r{par_on_level_3}")}", 2, starred)
 }
 
+fn has_quit_after(keys: Str) -> Bool {
+  var app = App.new(1, 1), session = ui.Session.new((80, 24))
+  session.send_keys(keys)
+  _ = render(edit session, edit app)
+  session.has_quit()
+}
+
+test "a slip from a to q doesn't end the run" { expect not has_quit_after("ad\raq") }
+
 // The key that a byte stands for, as the other tests send it, or nothing if it has no job.
 fn usual_form(byte: u8) -> Text {
   match byte {
