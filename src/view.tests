@@ -378,6 +378,38 @@ fn has_quit_after(keys: Str) -> Bool {
 
 test "a slip from a to q doesn't end the run" { expect not has_quit_after("ad\raq") }
 
+// Any key at all. Random bytes would seldom be the few that matter most, so those have cases.
+type Press = q | p | y | enter | village(u8) | byte(u8)
+
+type Presses = List<Press> where it.size <= 40
+
+fn Press.key(self) -> Text {
+  match self {
+    :q => "q"
+    :p => "p"
+    :y => "y"
+    :enter => "\r"
+    :village(choice) => "{model.letter_of(choice % 4)}"
+    :byte(code) => "{Char(code)}"
+  }
+}
+
+test "a run ends just at Ctrl-C, or at a y that comes straight after q" (
+  columns: u8,
+  rows: u8,
+  presses: Presses,
+) {
+  var app = App.new(1, 1), session = ui.Session.new((Int(columns), Int(rows))), previous = ""
+  for press in presses {
+    session.send_keys(press.key())
+    _ = render(edit session, edit app)
+    key = press.key().lower_ascii()
+    expect session.has_quit() == (key == "\x03" or (previous == "q" and key == "y"))
+    if session.has_quit() { return }
+    previous = key
+  }
+}
+
 // The key that a byte stands for, as the other tests send it, or nothing if it has no job.
 fn usual_form(byte: u8) -> Text {
   match byte {
