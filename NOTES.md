@@ -15,6 +15,8 @@ None.
 9. A star means that I made par on that map with no help before it, and no map gives two.
 10. Within a run, a level always has the same map, however I come to it.
 11. I never get past a level that I haven't solved in this run.
+12. q doesn't end my run until I've agreed.
+13. A question never changes the game.
 
 ## Other rules
 - There are 4 sacks to spare on levels 1 to 3, 3 on levels 4 to 6, and 2 from level 7 on. Levels 1 and 2 needn't have a trap, and a seed's maps there don't change.
@@ -29,15 +31,16 @@ None.
 - < and Enter show their map as dealt, with no moves, no hint and nothing to undo.
 - The list of keys has < and Enter just when they'd do something. Under 80 columns, if even its briefest wording won't fit, it leaves out Enter on an unsolved map, and then <.
 - Undo takes back a whole p or restart at once, and stops at this map's start.
-- q quits at once, without asking.
+- A question shows in magenta, in place of the message or of the request for room. The rest of the screen stays as it was, so a hinted village stays lit.
+- Any key but y or Y drops a question, even one that has no job, and so does a paste. A click, a resize or a wait doesn't.
 - The hinted village and its roads are lit in cyan. With no hint showing, the last giver and its roads are lit in yellow.
 - A large box also has a dot for each sack, or a ring for each that's missing, if there are 7 or fewer.
 - A solved map ignores the villages' keys until an undo, a restart or a p that goes back.
 - Letters work with or without Shift. Ctrl-H counts as Backspace and Ctrl-J as Enter, since some terminals send those keys that way.
 - Levels go on after the tenth, with new maps that are just as hard. `--level` takes 1 to 1,000,000.
 - Each level has a fixed par, and no village starts with more than 6 sacks, or more than 6 short.
-- If the terminal is too small for the whole map, it shows just the size that it needs and the list of keys. The keys still work.
-- A score, a message or a list of keys that's too long for the terminal is written more briefly, with the same numbers and villages.
+- If the terminal is too small for the whole map, it shows just the size that it needs, or a question, and the list of keys. The keys still work.
+- A score, a message, a question or a list of keys that's too long for the terminal is written more briefly, with the same numbers and villages.
 - The title is shortened or left out where the score needs its room.
 - A number too long for "has" or "short" to fit beside it is shown alone, with a minus sign for a shortage.
 - Nothing is saved between runs.

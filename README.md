@@ -33,7 +33,9 @@ It needs a UTF-8 terminal. Every map fits in 80 by 24.
 | r | Restarts this map |
 | < | Goes back one level |
 | Enter | Goes on one level. On the furthest that you've reached, the map has to be solved |
-| q | Quits |
+| q | Asks whether to quit |
+| y | Agrees to the question on show |
+| Ctrl-C | Quits at once |
 
 ## What's proved
 These hold for every seed, map and position, and after any mix of moves, restarts, hints, returns to par, undos and changes of level.

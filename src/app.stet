@@ -16,6 +16,9 @@ data Abandoned { game: Game, kept: Size }
 // A map starts with its star to be won. Whichever comes first, help or par, settles it for good.
 pub type Star = to_be_won | won | forfeited
 
+// Something that can't be undone, and so waits for the player to agree.
+pub type Question = | quit
+
 pub type App {
   seed: u64,
   first_level: Level,
@@ -25,6 +28,7 @@ pub type App {
   pub readonly layout: Layout,
   pub readonly game: Game,
   pub readonly help: Help? = none,
+  pub readonly question: Question? = none,
   // When the last move was made, unless the position has changed in some other way since.
   pub readonly gave_at: Duration? = none,
   // The earlier attempts at this map, so that undo can return to them.
@@ -187,6 +191,18 @@ pub fn App.back_to_par(edit self) {
   } else {
     @help = :nothing_to_take_back
   }
+}
+
+pub fn App.ask_to_quit(edit self) {
+  claim self == App { ..old self, question: :quit }
+
+  @question = :quit
+}
+
+pub fn App.drop_question(edit self) {
+  claim self == App { ..old self, question: none }
+
+  @question = none
 }
 
 fn App.is_on_furthest_level(self) -> Bool { @level - @first_level == @level_stars.size - 1 }

@@ -26,7 +26,7 @@ fn map_after(arguments: List<Text>, keys: Str = "") -> reader.Seen {
   Env.arguments = arguments
   Stdout.out.clear()
   Stdin.after(1s, keys)
-  Stdin.after(2s, "q")
+  Stdin.after(2s, "qy")
   expect main() == 0
   reader.read_map(last_screen())
 }
@@ -37,18 +37,19 @@ fn is_start_of(seen: reader.Seen, seed: u64, level: Int) -> Bool {
     and seen.stocks.values() == puzzle.sacks.map(held => model.in_words(held))
 }
 
-test "q quits, and the terminal is put back" {
-  // If the q were lost, the program would rightly keep running.
+test "q and then y quits, and the terminal is put back" {
+  // If a key were lost, the program would rightly keep running.
   run_as_written()
   Stdin.after(1s, "a")
   Stdin.after(2s, "q")
+  Stdin.after(3s, each("y", "Y"))
   expect main() == 0 and Terminal.mode is :normal
   expect Stdout.out.contains("quit")
 }
 
-test "Ctrl-C isn't a success" {
+test "Ctrl-C quits at once, even at a question, and isn't a success" {
   run_as_written()
-  Stdin.after(1s, "\x03")
+  Stdin.after(1s, each("\x03", "q\x03"))
   expect main() == 130
 }
 
@@ -67,7 +68,7 @@ test "it says so if there's no terminal" {
 test "--level chooses where to start" {
   run_as_written()
   Env.arguments = ["--level", "7"]
-  Stdin.after(1s, "q")
+  Stdin.after(1s, "qy")
   expect main() == 0 and last_screen().contains("Level 7")
 }
 

@@ -1,12 +1,13 @@
 // What the screen shows, and what each key does.
 import extra/term_ui as ui
 import extra/tui { Frame, Style }
-import ./app { App, Help }
+import ./app { App, Help, Question }
 import ./game { Game, Hint }
 import ./picture { Percent, Spotlight, letter }
 
 const hint_color: tui.Color = :cyan
 const grain_color: tui.Color = :yellow
+const question_style = Style { color: :magenta, bold: true }
 
 // How long a sack takes to cross a road, and how often it's redrawn on the way.
 const travel_time = 300ms
@@ -21,7 +22,7 @@ pub fn show(edit app: App) {
     (needed_columns, map_rows) = picture.smallest_size(app.layout)
     needed_rows = map_rows + rows_around_map
     if columns < needed_columns or rows < needed_rows {
-      ask_for_room("{needed_columns} by {needed_rows}", columns)
+      ask_for_room(app, "{needed_columns} by {needed_rows}", columns)
     } else {
       heading(app, columns)
       show_map(app)
@@ -35,7 +36,14 @@ pub fn show(edit app: App) {
   handle_keys(edit app)
 }
 
+// A key is offered to these handlers in order, until one takes it.
 fn handle_keys(edit app: App) {
+  if app.question is some(:quit) and is_letter_pressed('Y') { ui.quit() }
+  ui.on_event(event => {
+    if is_typed(event) { app.drop_question() }
+    false
+  })
+
   for village in 0..app.game.sacks.size {
     if is_letter_pressed(letter(village)) { app.give(village, ui.elapsed()) }
   }
@@ -46,8 +54,12 @@ fn handle_keys(edit app: App) {
   if is_letter_pressed('U') or is_backspace_pressed() { app.undo() }
   if is_letter_pressed('R') { app.restart() }
   if is_letter_pressed('P') { app.back_to_par() }
-  if is_letter_pressed('Q') { ui.quit() }
+  if is_letter_pressed('Q') { app.ask_to_quit() }
 }
+
+// Some keys, such as the middle of the keypad, arrive as `:unknown`, which `ui.intercept_keys`
+// skips.
+fn is_typed(event: tui.Event) -> Bool { event is :key(_, _) | :paste(_) | :unknown(_) }
 
 // The map shows capitals, so a letter works with or without Shift.
 fn is_letter_pressed(capital: Char) -> Bool {
@@ -133,9 +145,14 @@ fn fitted(wordings: [Text], columns: Int) -> Text {
   wordings.first_where(wording => wording.char_count() <= columns) else wordings[wordings.size - 1]
 }
 
-fn ask_for_room(size: Str, columns: Size) {
-  wordings = ["Enlarge the terminal to {size} to see this map.", "Enlarge to {size}", "{size}"]
-  ui.text(fitted(wordings, columns))
+// The keys still work while the map doesn't fit, so a question has to show here too.
+fn ask_for_room(app: App, size: Str, columns: Size) {
+  if app.question is some(question) {
+    ui.text(fitted(warning(question), columns), style: question_style)
+  } else {
+    wordings = ["Enlarge the terminal to {size} to see this map.", "Enlarge to {size}", "{size}"]
+    ui.text(fitted(wordings, columns))
+  }
 }
 
 fn show_map(app: App) {
@@ -160,7 +177,9 @@ fn spotlight(app: App, now: Duration) -> Spotlight? {
 
 // The last wording of each message has to fit the narrowest map, which has 37 columns.
 fn message(app: App, columns: Size) {
-  (wordings, style) = if app.help is some(help) {
+  (wordings, style) = if app.question is some(question) {
+    (warning(question), question_style)
+  } else if app.help is some(help) {
     (answer(help, app), Style { color: hint_color, bold: true })
   } else if app.game.is_solved() {
     (verdict(app), Style { color: :green, bold: true })
@@ -169,6 +188,18 @@ fn message(app: App, columns: Size) {
   }
 
   ui.label(fitted(wordings, columns), style: style)
+}
+
+// The last wording has to fit wherever a request for room does, which takes 8 columns.
+fn warning(question: Question) -> List<Text> {
+  match question {
+    :quit => [
+      "Quit, and end this run? Press y to quit, or any other key to cancel.",
+      "Quit? Press y to quit.",
+      "Quit? y quits.",
+      "Quit? y",
+    ]
+  }
 }
 
 fn answer(help: Help, app: App) -> List<Text> {

@@ -378,6 +378,54 @@ fn has_quit_after(keys: Str) -> Bool {
 
 test "a slip from a to q doesn't end the run" { expect not has_quit_after("ad\raq") }
 
+const quit_question = "Quit, and end this run? Press y to quit, or any other key to cancel."
+
+test "q asks whether to quit, and only y or Y does" {
+  asked = screen_after("ad\rcqq")
+  expect asked.contains("Level 2   Moves 1   Par 3   Stars 1")
+  expect asked.lines()[22] == quit_question and not has_quit_after("ad\rcqq")
+  expect screen_after("ad\rcqq{each("n", "ny")}") == screen_after("ad\rc")
+  expect screen_after("ad\rcqqnyqde").contains("Moves 3   Par 3   Stars 2")
+  expect not has_quit_after("ad\rcqqnyqde") and has_quit_after("ad\rcqqnyqdeq{each("y", "Y")}")
+}
+
+test "a question takes the place of the message alone, and a hint comes back after it" {
+  keys = each("", "?", "b?", "ad", "aad")
+  before = screen_after(keys)
+  expect screen_after("{keys}q") == before.replace(before.lines()[22], quit_question)
+  expect screen_after("{keys}qn") == before and screen_after("{keys}qnu") == screen_after("{keys}u")
+}
+
+// Escape, Up, F5, the middle of the keypad, Alt-Y, a letter that isn't ASCII, and a pasted y.
+const odd_keys = ["\x1b", "\x1b[A", "\x1b[15~", "\x1b[E", "\x1by", "ÿ", "\x1b[200~y\x1b[201~"]
+
+test "a key that has no job drops a question too" {
+  keys = "aq{each(odd_keys)}"
+  expect screen_after(keys) == screen_after("a") and not has_quit_after(keys)
+}
+
+test "a question outlasts a wait, a click and a change of size" {
+  var app = App.new(1, 1), session = ui.Session.new((30, 8))
+  session.send_keys("q\x1b[<0;1;1M\x1b[<0;1;1m")
+  _ = render(edit session, edit app)
+  session.advance(1h)
+  session.resize((80, 24))
+  expect render(edit session, edit app) == screen_after("q")
+}
+
+test "in a terminal that's too small, a whole question shows in place of the request for room" {
+  var app = App.new(1, 10), session = ui.Session.new((80, 24))
+  session.send_keys("q")
+  rows = each(1, 2, 3, 8, 17)
+  for columns in 8..=80 {
+    session.resize((columns, rows))
+    screen = render(edit session, edit app)
+    question = screen.lines()[0]
+    expect question.contains("Quit") and question.words().has("y")
+    expect not question.contains("…") and not screen.contains("63 by 18")
+  }
+}
+
 // Any key at all. Random bytes would seldom be the few that matter most, so those have cases.
 type Press = q | p | y | enter | village(u8) | byte(u8)
 
@@ -413,7 +461,7 @@ test "a run ends just at Ctrl-C, or at a y that comes straight after q" (
 // The key that a byte stands for, as the other tests send it, or nothing if it has no job.
 fn usual_form(byte: u8) -> Text {
   match byte {
-    'a'..='l' | 'A'..='L' | 'p' | 'P' | 'r' | 'R' | 'u' | 'U' | '?' | '<' =>
+    'a'..='l' | 'A'..='L' | 'p'..='r' | 'P'..='R' | 'u' | 'U' | '?' | '<' =>
       "{Char(byte.lower_ascii())}"
     0x08 | 0x7f => "u"
     '\n' | '\r' => "\r"
@@ -426,6 +474,13 @@ test "every byte that a key can send does that key's job, and no other" {
   (keys, level) = each(("ab", 10), ("ad", 1), ("{from_1_to_3}<c", 1))
   byte = u8(each(0..128))
   expect screen_after("{keys}{Char(byte)}", level) == screen_after(keys + usual_form(byte), level)
+}
+
+test "every byte but y drops a question, and then does its usual job" {
+  keys = "{from_1_to_3}<c"
+  key = Char(u8(each(0..128)))
+  if key is 'y' | 'Y' { return }
+  expect screen_after("{keys}q{key}") == screen_after("{keys}{key}")
 }
 
 test "every level fits 80 by 24" {
@@ -534,6 +589,8 @@ type Step =
   | back_to_par
   | enter
   | go_back
+  | quit
+  | idle_key
   | wait
 
 type Steps = List<Step> where it.size <= 40
@@ -546,6 +603,8 @@ type Trial {
   session: ui.Session,
   table: model.Table,
   answer: Answer? = none,
+  // The words of the question on show.
+  question: Text? = none,
   // The other levels that the run has visited.
   put_away: Map<Int, model.Table> = Map(),
 }
@@ -559,6 +618,7 @@ fn table_for(seed: u64, level: Int) -> model.Table {
 }
 
 fn Trial.press(edit self, keys: Str) -> Frame {
+  if not keys.is_empty() { @question = none }
   @session.send_keys(keys)
   render_frame(edit @session, edit @app)
 }
@@ -620,6 +680,12 @@ fn Trial.take_step(edit self, step: Step) -> Frame {
       if @can_go_back() { @visit(@level - 1) }
       @press("<")
     }
+    :quit => {
+      frame = @press("q")
+      @question = quit_question
+      frame
+    }
+    :idle_key => @press("n")
     :wait => {
       @session.advance(travel_time / 2)
       @press("")
@@ -628,6 +694,8 @@ fn Trial.take_step(edit self, step: Step) -> Frame {
 }
 
 fn Trial.expected_message(self) -> Text {
+  if @question is some(words) { return words }
+
   present = @table.present()
   if @answer is some(:lost_by(culprit)) {
     return "before {model.letter_of(culprit)} gave, which was the move that lost par."
@@ -681,17 +749,18 @@ fn Trial.expect_agreement(self, frame: Frame) {
   stars = @put_away.count((_, other) => other.has_star) + Int(@table.has_star)
   score = "Level {@level}   Moves {present.moves.size}   Par {@table.par}   Stars {stars}"
   expect screen.contains("{score}\n")
-  expect screen.contains("Nobody is short!") == @table.is_solved()
+  expect screen.contains("Nobody is short!") == (@table.is_solved() and @question is none)
   expect screen.contains(@expected_message())
 
   keys = keys_in(screen.lines()[23])
   expect keys.has("enter") == @can_go_on() and keys.has("<") == @can_go_back()
   expect keys.has("?") == not @table.is_solved()
 
-  hinted = hinted_village(screen)
+  // A question covers a hint's words, but its village stays lit.
   shows_hint = @answer is some(:hint)
+  hinted = if shows_hint { @app.game.hint()?.giver } else { none }
   last_giver = if shows_hint { none } else { present.moves.last() }
-  expect (hinted is not none) == shows_hint
+  expect hinted_village(screen) == if @question is none { hinted } else { none }
   for (color, village) in [(tui.Color.cyan, hinted), (tui.Color.yellow, last_giver)] {
     expect reader.read_lit(frame, color)
       == (village.map(at => lit_around(@table.roads, at)) else Lit {})
@@ -794,15 +863,17 @@ const phrases: List<List<Text>> = [
   ["has its star", "with a star"],
   ["Par is in reach"],
   ["Par is out of reach", "Par lost"],
+  ["Quit"],
 ]
 
 // What a message tells, however it's worded: its phrases, its numbers, the villages that it names,
-// and whether it offers p.
+// and whether it offers p or y.
 fn facts_in(message: Str) -> List<Text> {
   said = phrases.filter(wordings => wordings.any(wording => message.contains(wording)))
   words = message.words().map(word => "{word.trim_chars(ascii_set(".,"))}")
-  said.map(wordings => wordings[0])
-    + words.filter(word => word[0].is_digit() or word.size == 1 and word[0] is 'A'..='L' | 'p')
+  said.map(wordings => wordings[0]) + words.filter(
+    word => word[0].is_digit() or word.size == 1 and word[0] is 'A'..='L' | 'p' | 'y'
+  )
 }
 
 // The keys that a list names, each of which has to be followed by a word for its job.
@@ -849,7 +920,7 @@ test "each kind of message is whole on the narrowest map, even with a number in 
   wasted = "bcad".repeat(250)
   mess = "a".repeat(1000)
   var trial = play_beside_model(1, 1, [])
-  unsolved: List<Text> = ["", "b", "?", "b?", "p", "bp", "{mess}?"]
+  unsolved: List<Text> = ["", "b", "?", "b?", "p", "bp", "q", "{mess}?"]
   solved: List<Text> = ["ad", "?ad", "adp", "?adp", "aad", "{wasted}ad"]
   _ = trial.press(each(unsolved + solved))
   trial.expect_whole_words_at_every_width()

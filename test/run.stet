@@ -69,7 +69,8 @@ fn with_program<E>(level: Int, seed: Int?, play: fn(edit Player) fails E) {
   terminal = Exec.stream(child, :input) else panic("it has no terminal")
   var player = Player { terminal, screen: tui.Pane.new(80, 24, 0) }
   play(edit player)
-  player.terminal.add("q".bytes)
+  _ = player.press("q", "Press y to quit")
+  player.terminal.add("y".bytes)
 
   // Read to the end, since it can't end while the terminal's buffer is full.
   while tasks.limit_waits(10s, () => player.terminal.next()) is not none {}
