@@ -249,6 +249,10 @@ test "p is help even when it changes no position, and undo doesn't take that bac
   expect_stars("cpucde", 0, helped)
 }
 
+test "neither a stray p nor one that the verdict suggests takes the star by itself" {
+  expect screen_after(each("pad", "aadprad")).contains("Moves 2   Par 2   Stars 1")
+}
+
 test "stars add up from map to map, and Enter goes on without one" {
   expect_stars("cde\r{par_on_level_3}", 2, starred)
   expect screen_after("ccde\r", level: 2).contains("Level 3   Moves 0   Par 4   Stars 0")
