@@ -59,6 +59,13 @@ pub type App {
       and every at, star in old @level_stars { star is :to_be_won or @level_stars[at] == star }
   }
 
+  // Only a hint costs a star with no warning. Otherwise a question has to be on show first.
+  claim every pub method except [ask_for_hint] {
+    old @question is not none or every at, star in old @level_stars {
+      star is :forfeited or @level_stars[at] is not :forfeited
+    }
+  }
+
 // The positions that undo will go back through, the latest last. Each is written as the moves that
 // lead to it from the start.
 pub spec fn App.past(self) -> List<List<Int>> {

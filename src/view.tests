@@ -462,6 +462,22 @@ test "a run ends just at Ctrl-C, or at a y that comes straight after q" (
   }
 }
 
+test "no keys cost a star but ?, or a y that comes straight after p" (presses: Presses) {
+  var app = App.new(1, 1), session = ui.Session.new((80, 24)), previous = ""
+  for press in presses {
+    (level, star) = (app.level, app.star())
+    session.send_keys(press.key())
+    _ = render(edit session, edit app)
+    key = press.key().lower_ascii()
+    if app.level == level and star is not :forfeited and app.star() is :forfeited {
+      expect key == "?" or (previous == "p" and key == "y")
+    }
+
+    if session.has_quit() { return }
+    previous = key
+  }
+}
+
 // The key that a byte stands for, as the other tests send it, or nothing if it has no job.
 fn usual_form(byte: u8) -> Text {
   match byte {
