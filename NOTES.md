@@ -15,8 +15,8 @@ None.
 9. A star means that I made par on that map with no help before it, and no map gives two.
 10. Within a run, a level always has the same map, however I come to it.
 11. I never get past a level that I haven't solved in this run.
-12. q doesn't end my run until I've agreed.
-13. A question never changes the game.
+12. Neither q nor p ends my run or costs me a star until I've agreed.
+13. A question never changes the game, or tells me whether par is in reach.
 
 ## Other rules
 - There are 4 sacks to spare on levels 1 to 3, 3 on levels 4 to 6, and 2 from level 7 on. Levels 1 and 2 needn't have a trap, and a seed's maps there don't change.
@@ -24,7 +24,7 @@ None.
 - Par is in reach when the moves made, plus the best finish from here, equal par. On an unsolved map, only a hint or p says whether it is.
 - p names the village whose move lost par. If par is in reach or made, it says so, and adds nothing to undo. Either way it clears any hint, and its message stays for as long as a hint would.
 - A hint offers p when par is out of reach, and so does the verdict on a map that's solved over par.
-- Help is any hint or any press of p, even while the terminal is too small to show the answer. On a solved map, ? shows nothing and isn't help.
+- Help is any hint, or a y that agrees to p, even while the terminal is too small to show the answer. On a solved map, ? shows nothing and isn't help.
 - Help and a star stay with their level for the whole run. Undo, restart, < and Enter take back neither, and later help doesn't take a star away.
 - < goes back one level, solved or not, and isn't help. On the level that the run started at, it changes nothing, and a hint stays on show.
 - Enter goes on one level from any level below the furthest reached. On the furthest, the map on screen has to be solved, even if it was solved on an earlier visit.

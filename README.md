@@ -12,9 +12,11 @@ The maps grow over ten levels, from 4 villages with no loops and 4 sacks to spar
 
 **Back to par.** Par is *in reach* while the moves you've made, plus the best finish from there, equal par. After a slip, p takes you back to the latest position where it was, and names the village whose move lost it. It works on a map that you've solved over par too. A hint also tells you when par is out of reach.
 
-**Stars.** A map earns a star when you solve it in par with no help on it so far. Help is any hint, or any press of p, even one that takes nothing back. Undo, restart and going back a level are free, but they don't take back help. A map earns one star at most, which you keep, and the heading shows this run's total. You can go on without one.
+**Stars.** A map earns a star when you solve it in par with no help on it so far. Help is any hint, or a p that you've agreed to, even one that takes nothing back. Undo, restart and going back a level are free, but they don't take back help. A map earns one star at most, which you keep, and the heading shows this run's total. You can go on without one.
 
 **Going back a level.** `<` goes to the level before, whether or not this map is solved, and no lower than the level that you started at. You get the same map, as it was dealt, so one that you finished over par with no help can still earn its star. Enter takes you forward again, solved or not, up to the furthest level that you've reached. To go on from there, the map on screen has to be solved. Either key drops your moves on the map that you leave, and undo doesn't bring them back.
+
+**Questions.** q asks before it quits. While a level's star is still to be won, p asks before it costs you that star, in the same words whether or not par is in reach. Once the star is won or lost, p acts at once, and ? never asks. Only y or Y agrees. Any other key drops the question and then does its usual job, so a second q or p only asks again. Asking changes nothing in the game, and with no question on show, y does nothing.
 
 ## Playing
 
@@ -28,7 +30,7 @@ It needs a UTF-8 terminal. Every map fits in 80 by 24.
 |-|-|
 | a to l | Makes that village give |
 | ? | Shows the best next move from where you are, and how many are left |
-| p | Goes back to where par was last in reach |
+| p | Goes back to where par was last in reach. It asks first if that would cost the star |
 | u or Backspace | Takes back a move, a restart or a whole p |
 | r | Restarts this map |
 | < | Goes back one level |

@@ -17,7 +17,7 @@ data Abandoned { game: Game, kept: Size }
 pub type Star = to_be_won | won | forfeited
 
 // Something that can't be undone, and so waits for the player to agree.
-pub type Question = | quit
+pub type Question = quit | spend_star
 
 pub type App {
   seed: u64,
@@ -59,9 +59,9 @@ pub type App {
       and every at, star in old @level_stars { star is :to_be_won or @level_stars[at] == star }
   }
 
-  // Only a hint costs a star with no warning. Otherwise a question has to be on show first.
+  // Only a hint costs a star with no warning. Otherwise its question has to be on show first.
   claim every pub method except [ask_for_hint] {
-    old @question is not none or every at, star in old @level_stars {
+    old @question == Question.spend_star or every at, star in old @level_stars {
       star is :forfeited or @level_stars[at] is not :forfeited
     }
   }
@@ -179,17 +179,32 @@ pub fn App.ask_for_hint(edit self) {
   @settle_star(:forfeited)
 }
 
-// Goes back through the moves now standing, to the latest position where par was in reach.
+// Says that `after` has gone back through the moves of `before`, to the latest position where par
+// was in reach.
+pub spec fn is_back_at_par(before: App, after: App) -> Bool {
+  is_last_chance(after.game.puzzle, after.game.moves, before.game.moves)
+    and match before.game.moves.get(after.game.moves.size) {
+      some(culprit) => after.help == Help.went_back(culprit)
+        and after.past() == before.past() + [before.game.moves]
+      none => after.help == Help.nothing_to_take_back
+        and after.game == before.game
+        and after.past() == before.past()
+    }
+}
+
+// Where going back would cost the star, this only asks, whether or not par is in reach.
 pub fn App.back_to_par(edit self) {
-  claim is_last_chance(@game.puzzle, @game.moves, old @game.moves)
-  claim match (old @game.moves).get(@game.moves.size) {
-    some(culprit) =>
-      @help == Help.went_back(culprit) and @past() == (old self).past() + [old @game.moves]
-    none =>
-      @help == Help.nothing_to_take_back and @game == old @game and @past() == (old self).past()
+  claim if (old self).star() is :to_be_won {
+    self == App { ..old self, question: :spend_star }
+  } else {
+    is_back_at_par(old self, self) and @question == old @question
   }
 
-  @settle_star(:forfeited)
+  if @star() is :to_be_won {
+    @question = :spend_star
+    return
+  }
+
   before = copy @game
   if @game.back_to_par() is some(culprit) {
     @help = :went_back(culprit)
@@ -198,6 +213,20 @@ pub fn App.back_to_par(edit self) {
   } else {
     @help = :nothing_to_take_back
   }
+}
+
+// Agrees to the question that `back_to_par` asked.
+pub fn App.spend_star(edit self) {
+  claim if old @question == Question.spend_star {
+    is_back_at_par(old self, self) and @question is none
+  } else {
+    self == old self
+  }
+
+  if @question != Question.spend_star { return }
+  @question = none
+  @settle_star(:forfeited)
+  @back_to_par()
 }
 
 pub fn App.ask_to_quit(edit self) {

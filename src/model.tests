@@ -97,6 +97,8 @@ pub fn Table.present(self) -> Position { @positions[@positions.size - 1] }
 
 pub fn Table.is_solved(self) -> Bool { nobody_is_short(@present().sacks) }
 
+pub fn Table.is_star_open(self) -> Bool { not @has_star and not @had_help }
+
 pub fn Table.give(edit self, giver: Size) {
   if @is_solved() { return }
   @positions.push(@position_after(@present(), giver))

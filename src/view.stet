@@ -38,7 +38,13 @@ pub fn show(edit app: App) {
 
 // A key is offered to these handlers in order, until one takes it.
 fn handle_keys(edit app: App) {
-  if app.question is some(:quit) and is_letter_pressed('Y') { ui.quit() }
+  if app.question is some(question) and is_letter_pressed('Y') {
+    match question {
+      :quit => ui.quit()
+      :spend_star => app.spend_star()
+    }
+  }
+
   ui.on_event(event => {
     if is_typed(event) { app.drop_question() }
     false
@@ -57,8 +63,7 @@ fn handle_keys(edit app: App) {
   if is_letter_pressed('Q') { app.ask_to_quit() }
 }
 
-// Some keys, such as the middle of the keypad, arrive as `:unknown`, which `ui.intercept_keys`
-// skips.
+// A few keys, such as the keypad's middle one, are `:unknown`, which `ui.intercept_keys` skips.
 fn is_typed(event: tui.Event) -> Bool { event is :key(_, _) | :paste(_) | :unknown(_) }
 
 // The map shows capitals, so a letter works with or without Shift.
@@ -198,6 +203,14 @@ fn warning(question: Question) -> List<Text> {
       "Quit? Press y to quit.",
       "Quit? y quits.",
       "Quit? y",
+    ]
+    :spend_star => [
+      "p costs this level's star. Press y to go ahead, or any other key to cancel.",
+      "p costs the star. Press y to go ahead.",
+      "p costs the star. y goes ahead.",
+      "Lose the star? y",
+      "Lose star? y",
+      "-star? y",
     ]
   }
 }

@@ -80,7 +80,7 @@ test "a sack travels away from the giver down each road, and then the screen res
 
 test "no sack travels after an undo, a restart, going back to par or a change of level" {
   var app = App.new(1, 1), session = ui.Session.new((80, 24))
-  session.send_keys(each("cbu", "cbr", "cbru", "abp", "abpu", "ad\rc<", "ad\r<c\r"))
+  session.send_keys(each("cbu", "cbr", "cbru", "abpy", "abpyu", "ad\rc<", "ad\r<c\r"))
   expect reader.read_map(render_now(edit session, edit app)).sacks_near.is_empty()
 }
 
@@ -159,7 +159,7 @@ fn expect_on_level_2(keys: Str, moves: Int, sacks: [Int], message: Str) {
 }
 
 test "p goes back to before the move that lost par, and one undo takes all of that back" {
-  p = each("p", "P")
+  p = each("py", "PY")
   expect_on_level_2("cab{p}", 1, [-1, -1, 1, 3, 2], "A gave, which was the move that lost par.")
   expect_on_level_2("cab{p}u", 3, [-3, -2, 2, 4, 3], "B gave 1 sack.")
   expect_on_level_2("cab{p}uu", 2, [-3, -1, 2, 4, 2], "A gave 2 sacks.")
@@ -174,23 +174,23 @@ test "a hint offers p just when par is out of reach" {
 
 test "p works on a map that's solved over par, and the verdict offers it" {
   expect screen_after("ccde", level: 2).contains("1 move over par. Press p to go back")
-  expect_on_level_2("ccdep", 1, [-1, -1, 1, 3, 2], "C gave, which was the move that lost par.")
+  expect_on_level_2("ccdepy", 1, [-1, -1, 1, 3, 2], "C gave, which was the move that lost par.")
 }
 
 test "if par is in reach or made, p says so, and adds nothing to undo" {
-  expect_on_level_2("cp", 1, [-1, -1, 1, 3, 2], "Par is in reach")
+  expect_on_level_2("cpy", 1, [-1, -1, 1, 3, 2], "Par is in reach")
   expect_on_level_2("cdep", 3, [0, 0, 2, 1, 1], "Par is made")
-  expect screen_after("cpu", level: 2) == screen_after("", level: 2)
+  expect screen_after("cpyu", level: 2) == screen_after("", level: 2)
   expect screen_after("cdepu", level: 2) == with_one_star(screen_after("cd", level: 2))
 }
 
 test "p clears a hint" {
   keys = each("c", "cab")
-  expect screen_after("{keys}?p", level: 2) == screen_after("{keys}p", level: 2)
+  expect screen_after("{keys}?p", level: 2) == screen_after("{keys}py", level: 2)
 }
 
 test "undo retraces moves, restarts and returns to par in the order that they came" {
-  keys = "cabpdapbprep"
+  keys = "cabpydapbprep"
   passed = ["", "c", "ca", "cab", "c", "cd", "cda", "cd", "cdb", "cd", "", "e"]
   undos = each(1..passed.size)
   expect screen_after(keys + "u".repeat(undos), level: 2)
@@ -200,7 +200,7 @@ test "undo retraces moves, restarts and returns to par in the order that they ca
 test "p goes back through 10,000 moves, and one undo restores them" {
   var app = App.new(1, 2), session = ui.Session.new((80, 24))
   for _ in 0..10_000 { app.give(0, 0s) }
-  session.send_keys("p")
+  session.send_keys("py")
   screen = render(edit session, edit app)
   expect screen.contains("Moves 0 ") and screen.contains("A gave, which was the move that lost par")
   expect app.game.sacks == [-2, -1, 3, 2, 2]
@@ -224,7 +224,7 @@ test "the heading counts stars from 0, whatever the first level" {
 
 test "a finish over par has no star, and nor has a par after p" {
   expect_stars("ccde", 0, "1 move over par")
-  expect_stars("ccdepde", 0, helped)
+  expect_stars("ccdepyde", 0, helped)
 }
 
 test "undo, restart and a ? on a solved map aren't help" {
@@ -246,7 +246,7 @@ test "a restart doesn't take back a hint, but the next map has no help against i
 }
 
 test "p is help even when it changes no position, and undo doesn't take that back" {
-  expect_stars("cpucde", 0, helped)
+  expect_stars("cpyucde", 0, helped)
 }
 
 test "neither a stray p nor one that the verdict suggests takes the star by itself" {
@@ -300,7 +300,7 @@ test "< changes nothing on the level that the run started at" {
   expect_on_level_2("c<", 1, [-1, -1, 1, 3, 2], "C gave")
   expect_stars("c<de", 1, starred)
 
-  keys = each("c", "c?", "cap", "cde", "{from_2_to_3}<c?")
+  keys = each("c", "c?", "capy", "cde", "{from_2_to_3}<c?")
   after = each("", "u")
   expect screen_after("{keys}<{after}", level: 2) == screen_after(keys + after, level: 2)
 }
@@ -309,7 +309,7 @@ test "< and Enter show their maps as dealt, with no hint and nothing to undo" {
   moved = "{from_2_to_3}b"
   expect_on_level_2(moved, 1, [3, 1, 1, -1, -2, 2], "B gave")
 
-  more = each("", "?", "r", "ccp")
+  more = each("", "?", "r", "ccpy")
   expect_as_dealt(screen_after("{moved}{more}<{each("", "u")}", level: 2), level: 2)
   expect_as_dealt(screen_after("{moved}<{more}\r{each("", "u", "u\r")}", level: 2), level: 3)
 }
@@ -358,8 +358,8 @@ test "a narrow list leaves out Enter on an unsolved map, and then <, only for wa
 }
 
 test "leaving a level doesn't take back its help, in either direction" {
-  expect_stars("{each("?cde", "ccdepde")}\r<cde", 0, helped)
-  expect_stars("{from_2_to_3}{each("?", "p")}<\r{par_on_level_3}", 0, helped)
+  expect_stars("{each("?cde", "ccdepyde")}\r<cde", 0, helped)
+  expect_stars("{from_2_to_3}{each("?", "py")}<\r{par_on_level_3}", 0, helped)
 }
 
 test "help on one level doesn't count against another" {
@@ -393,18 +393,63 @@ test "q asks whether to quit, and only y or Y does" {
   expect not has_quit_after("ad\rcqqnyqde") and has_quit_after("ad\rcqqnyqdeq{each("y", "Y")}")
 }
 
+const star_question = "p costs this level's star. Press y to go ahead, or any other key to cancel."
+
+test "p asks while the star is still to be won, and acts at once when it's won" {
+  expect screen_after("pp").lines()[22] == star_question
+  expect screen_after("ppad").contains("Stars 1")
+  expect screen_after("ppadp").lines()[22].contains("Par is made with a star")
+}
+
+test "p takes no move back until y, so a restart can still win the star" {
+  asked = screen_after("aadp")
+  expect asked.lines()[22] == star_question and asked.contains("Moves 3")
+  expect screen_after("aadprad").contains("Stars 1")
+}
+
+test "y goes back to par and costs the star, and after that p acts at once" {
+  (keys, culprit) = each(("aadpy", "A"), ("aadpybp", "B"))
+  screen = screen_after(keys)
+  expect screen.contains("Moves 1 ") and screen.lines()[22].contains("before {culprit} gave")
+  expect stocks_after(keys) == ["has 3", "short 1", "has 0", "has 2"]
+
+  finish = screen_after("{keys}d")
+  expect finish.contains(helped) and finish.contains("Stars 0")
+}
+
+test "p's question doesn't tell whether par is in reach, at any width" {
+  size = (each(8..=80), 24)
+  row = if size.0 < 37 { 0 } else { 22 }
+  expect screen_after("ap", size: size).lines()[row] == screen_after("bp", size: size).lines()[row]
+}
+
+test "y answers only the question on show" {
+  expect has_quit_after("bpqy") and not has_quit_after("bqpy")
+  expect screen_after("bqpy") == screen_after("bpy")
+  expect screen_after("bpny") == screen_after("b") and screen_after("bpyy") == screen_after("bpy")
+}
+
 test "a question takes the place of the message alone, and a hint comes back after it" {
-  keys = each("", "?", "b?", "ad", "aad")
+  (keys, key, question) = each(
+    ("?", "q", quit_question),
+    ("bpy", "q", quit_question),
+    ("ad", "q", quit_question),
+    ("a", "p", star_question),
+    ("b", "p", star_question),
+    ("aad", "p", star_question),
+  )
+
   before = screen_after(keys)
-  expect screen_after("{keys}q") == before.replace(before.lines()[22], quit_question)
-  expect screen_after("{keys}qn") == before and screen_after("{keys}qnu") == screen_after("{keys}u")
+  expect screen_after(keys + key) == before.replace(before.lines()[22], question)
+  expect screen_after("{keys}{key}n") == before
+  expect screen_after("{keys}{key}nu") == screen_after("{keys}u")
 }
 
 // Escape, Up, F5, the middle of the keypad, Alt-Y, a letter that isn't ASCII, and a pasted y.
 const odd_keys = ["\x1b", "\x1b[A", "\x1b[15~", "\x1b[E", "\x1by", "ÿ", "\x1b[200~y\x1b[201~"]
 
 test "a key that has no job drops a question too" {
-  keys = "aq{each(odd_keys)}"
+  keys = "a{each("q", "p")}{each(odd_keys)}"
   expect screen_after(keys) == screen_after("a") and not has_quit_after(keys)
 }
 
@@ -419,13 +464,14 @@ test "a question outlasts a wait, a click and a change of size" {
 
 test "in a terminal that's too small, a whole question shows in place of the request for room" {
   var app = App.new(1, 10), session = ui.Session.new((80, 24))
-  session.send_keys("q")
+  (key, subject) = each(("q", "Quit"), ("p", "star"))
+  session.send_keys(key)
   rows = each(1, 2, 3, 8, 17)
   for columns in 8..=80 {
     session.resize((columns, rows))
     screen = render(edit session, edit app)
     question = screen.lines()[0]
-    expect question.contains("Quit") and question.words().has("y")
+    expect question.contains(subject) and question.words().has("y")
     expect not question.contains("…") and not screen.contains("63 by 18")
   }
 }
@@ -500,7 +546,7 @@ test "every byte but y drops a question, and then does its usual job" {
   keys = "{from_1_to_3}<c"
   key = Char(u8(each(0..128)))
   if key is 'y' | 'Y' { return }
-  expect screen_after("{keys}q{key}") == screen_after("{keys}{key}")
+  expect screen_after("{keys}{each("q", "p")}{key}") == screen_after("{keys}{key}")
 }
 
 test "every level fits 80 by 24" {
@@ -597,7 +643,7 @@ test "after any keys, pressing the letters that the hints name solves the map" (
 }
 
 // Random letters would seldom solve a map, so `follow_hint` asks for a hint and presses its letter,
-// and `best_move` presses that letter without asking.
+// and `best_move` presses that letter without asking. `agreed_back_to_par` is p and then y.
 type Step =
   | give(u8)
   | undo
@@ -610,6 +656,8 @@ type Step =
   | enter
   | go_back
   | quit
+  | yes
+  | agreed_back_to_par
   | idle_key
   | wait
 
@@ -655,6 +703,10 @@ fn Trial.visit(edit self, level: Int) {
   @answer = none
 }
 
+fn Trial.back_to_par(edit self) {
+  @answer = if @table.back_to_par() is some(culprit) { :lost_by(culprit) } else { :not_lost }
+}
+
 // Returns the screen after the step.
 fn Trial.take_step(edit self, step: Step) -> Frame {
   before = @table.present()
@@ -689,8 +741,19 @@ fn Trial.take_step(edit self, step: Step) -> Frame {
       @take_step(:give(u8(hint.giver)))
     }
     :back_to_par => {
-      @answer = if @table.back_to_par() is some(culprit) { :lost_by(culprit) } else { :not_lost }
-      @press("p")
+      frame = @press("p")
+      if @table.is_star_open() { @question = star_question } else { @back_to_par() }
+      frame
+    }
+    :yes => {
+      // Quitting would end the trial, so it has a test of its own.
+      if @question == quit_question { return @press("") }
+      if @question == star_question { @back_to_par() }
+      @press("y")
+    }
+    :agreed_back_to_par => {
+      @expect_agreement(@take_step(:back_to_par))
+      @take_step(:yes)
     }
     :enter => {
       if @can_go_on() { @visit(@level + 1) }
@@ -884,6 +947,7 @@ const phrases: List<List<Text>> = [
   ["Par is in reach"],
   ["Par is out of reach", "Par lost"],
   ["Quit"],
+  ["costs this level's star", "costs the star"],
 ]
 
 // What a message tells, however it's worded: its phrases, its numbers, the villages that it names,
@@ -940,7 +1004,7 @@ test "each kind of message is whole on the narrowest map, even with a number in 
   wasted = "bcad".repeat(250)
   mess = "a".repeat(1000)
   var trial = play_beside_model(1, 1, [])
-  unsolved: List<Text> = ["", "b", "?", "b?", "p", "bp", "q", "{mess}?"]
+  unsolved: List<Text> = ["", "b", "?", "b?", "p", "py", "bpy", "q", "{mess}?"]
   solved: List<Text> = ["ad", "?ad", "adp", "?adp", "aad", "{wasted}ad"]
   _ = trial.press(each(unsolved + solved))
   trial.expect_whole_words_at_every_width()

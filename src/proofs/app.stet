@@ -1,8 +1,18 @@
 // Why undo, stars and levels can be trusted after any mix of moves, restarts, hints, returns to
-// par, undos and changes of level.
+// par, questions, undos and changes of level.
 part of app
 
-pub type Action = give(Village) | undo | restart | ask_for_hint | back_to_par | advance | go_back
+pub type Action =
+  | give(Village)
+  | undo
+  | restart
+  | ask_for_hint
+  | back_to_par
+  | advance
+  | go_back
+  | ask_to_quit
+  | agree
+  | idle_key
 
 fn perform(edit app: App, action: Action, now: Duration) {
   // A new level is reached only from the furthest, and only if its map is solved.
@@ -29,6 +39,8 @@ fn perform(edit app: App, action: Action, now: Duration) {
       and app.stars() - Int(app.star() is :won) == (old app).stars() - Int((old app).star() is :won)
   }
 
+  // As at the keyboard, anything but agreeing drops a question first.
+  if action is not :agree { app.drop_question() }
   match action {
     :give(giver) => if giver < app.game.sacks.size { app.give(giver, now) }
     :restart => app.restart()
@@ -37,6 +49,9 @@ fn perform(edit app: App, action: Action, now: Duration) {
     :undo => app.undo()
     :advance => app.advance()
     :go_back => app.go_back()
+    :ask_to_quit => app.ask_to_quit()
+    :agree => app.spend_star()
+    :idle_key => {}
   }
 }
 
@@ -66,12 +81,14 @@ pub fn undo_retraces_every_step(seed: u64, level: Level, actions: [Action], now:
 }
 
 // Watches a whole run, as a referee would. After every action, the total is the number of levels
-// that a move has solved in par with no help on that level before, on this visit or any other.
+// that a move has solved in par with no help on that level before, on this visit or any other. A
+// return to par is help only if the very next action agrees to it.
 pub fn stars_are_earned(seed: u64, first: Level, actions: [Action], now: Duration) -> Bool {
   claim result
 
-  var app = App.new(seed, first), helped = Set<Int>(), earned = Set<Int>()
+  var app = App.new(seed, first), helped = Set<Int>(), earned = Set<Int>(), was_p = false
   for action in actions {
+    invariant (app.question == Question.spend_star) == (was_p and app.star() is :to_be_won)
     invariant app.first_level == first and app.stars() == earned.size
     invariant every level in helped { level < first + app.level_stars.size }
     invariant every level in earned { level < first + app.level_stars.size }
@@ -82,9 +99,11 @@ pub fn stars_are_earned(seed: u64, first: Level, actions: [Action], now: Duratio
 
     was_solved = app.game.is_solved()
     perform(edit app, action, now)
-    if action is :back_to_par or (action is :ask_for_hint and not was_solved) {
+    if (action is :agree and was_p) or (action is :ask_for_hint and not was_solved) {
       helped.add(app.level)
     }
+
+    was_p = action is :back_to_par
 
     is_par = app.game.is_solved() and app.game.moves.size == app.game.puzzle.par
     if action is :give(_) and not was_solved and is_par and not helped.has(app.level) {
