@@ -373,6 +373,23 @@ test "< and Enter leave the total of stars as it is, and no level gives a second
   expect_stars("{both}{each("<cde", "<?cde", "<\r{par_on_level_3}")}", 2, starred)
 }
 
+// Each of the three things that a screen can say of a star, as often as it says it.
+fn star_words(screen: Str) -> List<Text> {
+  all: List<Text> = ["Star to win", "Star won", "Star lost"]
+  all.flat_map(words => List.filled(screen.count(words), words))
+}
+
+test "a level that's been gone back to says whether its star is to win, lost or won" {
+  (keys, words) = each(
+    ("aad\rcde\r<<", "Star to win"),
+    ("?ad\rcde\r<<", "Star lost"),
+    ("ad\rccde\r<<", "Star won"),
+  )
+
+  screen = screen_after(keys)
+  expect screen.contains("Level 1   Moves 0   Par 2   Stars 1") and star_words(screen) == [words]
+}
+
 fn has_quit_after(keys: Str) -> Bool {
   var app = App.new(1, 1), session = ui.Session.new((80, 24))
   session.send_keys(keys)
