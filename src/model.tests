@@ -99,6 +99,10 @@ pub fn Table.is_solved(self) -> Bool { nobody_is_short(@present().sacks) }
 
 pub fn Table.is_star_open(self) -> Bool { not @has_star and not @had_help }
 
+pub fn Table.star_in_words(self) -> Text {
+  if @has_star { "Star won" } else if @had_help { "Star lost" } else { "Star to win" }
+}
+
 pub fn Table.give(edit self, giver: Size) {
   if @is_solved() { return }
   @positions.push(@position_after(@present(), giver))

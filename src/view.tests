@@ -848,7 +848,7 @@ fn Trial.expect_agreement(self, frame: Frame) {
 
   stars = @put_away.count((_, other) => other.has_star) + Int(@table.has_star)
   score = "Level {@level}   Moves {present.moves.size}   Par {@table.par}   Stars {stars}"
-  expect screen.contains("{score}\n")
+  expect screen.contains("{score}\n") and star_words(screen) == [@table.star_in_words()]
   expect screen.contains("Nobody is short!") == (@table.is_solved() and @question is none)
   expect screen.contains(@expected_message())
 
@@ -942,6 +942,19 @@ test "it still agrees while going back and forth, with attempts at par on the wa
   _ = play_beside_model(1, 1, steps)
 }
 
+test "the screen says Star to win just when making par without help adds one to the total" (
+  steps: Steps,
+) {
+  var trial = play_beside_model(1, 1, steps_from_1_to_3() + steps)
+  (before, total) = (trial.press("").text(), trial.app.stars())
+  _ = trial.press("r")
+  while trial.app.game.hint() is some(hint) { _ = trial.press("{model.letter_of(hint.giver)}") }
+
+  after = trial.press("").text()
+  expect after.contains("You made par")
+  expect after.contains("Stars {total + Int(before.contains("Star to win"))}\n")
+}
+
 // Canceling A's moves takes a hint for each of the others.
 test "it still agrees on the largest map, when every village gives and the others clean up after A" {
   everyone = List.filled_by(12, village => Step.give(u8(village)))
@@ -988,6 +1001,7 @@ fn keys_in(list: Str) -> List<Text> {
 // The model has checked the words at 80 by 24, so that screen says what the others have to tell.
 fn Trial.expect_whole_words_at_every_width(edit self) {
   wide = @press("").text().lines().map(line => "{line}")
+  star = star_words(wide.join("\n"))
   score = wide[0].trim_prefix("Grain for Every Village").words().list().join(" ")
   (narrowest, map_rows) = picture.smallest_size(@app.layout)
   rows = map_rows + rows_around_map
@@ -996,6 +1010,7 @@ fn Trial.expect_whole_words_at_every_width(edit self) {
     screen = @press("").text()
     lines = screen.lines()
     expect lines[0].words().list().join(" ").ends_with(score)
+    expect star.size == 1 and star_words(screen) == star
     expect lines[rows - 2].ends_with(".") and facts_in(lines[rows - 2]) == facts_in(wide[22])
 
     // It takes 50 columns to list every key.
@@ -1007,7 +1022,7 @@ fn Trial.expect_whole_words_at_every_width(edit self) {
   }
 }
 
-test "wherever the map fits, the score, the message and the keys are whole" (
+test "wherever the map fits, the score, the star, the message and the keys are whole" (
   seed: u64,
   level: u8,
   steps: Steps,
