@@ -17,6 +17,7 @@ None.
 11. I never get past a level that I haven't solved in this run.
 12. Neither q nor p ends my run or costs me a star until I've agreed.
 13. A question never changes the game, or tells me whether par is in reach.
+14. The screen says "Star to win" just when making par on this map without help would add one to my total.
 
 ## Other rules
 - There are 4 sacks to spare on levels 1 to 3, 3 on levels 4 to 6, and 2 from level 7 on. Levels 1 and 2 needn't have a trap, and a seed's maps there don't change.
@@ -41,6 +42,7 @@ None.
 - Each level has a fixed par, and no village starts with more than 6 sacks, or more than 6 short.
 - If the terminal is too small for the whole map, it shows just the size that it needs, or a question, and the list of keys. The keys still work.
 - A score, a message, a question or a list of keys that's too long for the terminal is written more briefly, with the same numbers and villages.
+- The star's words are on the row under the total, whenever the map shows.
 - The title is shortened or left out where the score needs its room.
 - A number too long for "has" or "short" to fit beside it is shown alone, with a minus sign for a shortage.
 - Nothing is saved between runs.

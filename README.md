@@ -12,7 +12,10 @@ The maps grow over ten levels, from 4 villages with no loops and 4 sacks to spar
 
 **Back to par.** Par is *in reach* while the moves you've made, plus the best finish from there, equal par. After a slip, p takes you back to the latest position where it was, and names the village whose move lost it. It works on a map that you've solved over par too. A hint also tells you when par is out of reach.
 
-**Stars.** A map earns a star when you solve it in par with no help on it so far. Help is any hint, or a p that you've agreed to, even one that takes nothing back. Undo, restart and going back a level are free, but they don't take back help. A map earns one star at most, which you keep, and the heading shows this run's total. You can go on without one.
+**Stars.** A map earns a star when you solve it in par with no help on it so far. Help is any hint, or a p that you've agreed to, even one that takes nothing back. Undo, restart and going back a level are free, but they don't take back help. A map earns one star at most, which you keep, and the heading shows this run's total. You can go on without one. Under the total, the screen says how this level's star stands:
+- "Star to win": making par here without help adds one to your total. A bad move or a finish over par doesn't change that.
+- "Star won": it's in your total already.
+- "Star lost": you had help here before you made par.
 
 **Going back a level.** `<` goes to the level before, whether or not this map is solved, and no lower than the level that you started at. You get the same map, as it was dealt, so one that you finished over par with no help can still earn its star. Enter takes you forward again, solved or not, up to the furthest level that you've reached. To go on from there, the map on screen has to be solved. Either key drops your moves on the map that you leave, and undo doesn't bring them back.
 

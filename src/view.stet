@@ -1,7 +1,7 @@
 // What the screen shows, and what each key does.
 import extra/term_ui as ui
 import extra/tui { Frame, Style }
-import ./app { App, Help, Question }
+import ./app { App, Help, Question, Star }
 import ./game { Game, Hint }
 import ./picture { Percent, Spotlight, letter }
 
@@ -13,7 +13,7 @@ const question_style = Style { color: :magenta, bold: true }
 const travel_time = 300ms
 const frame_time = 25ms
 
-// The heading, the message, the list of keys, and a blank row on each side of the map.
+// The heading and the star above the map, and a blank row, the message and the keys below it.
 const rows_around_map = 5
 
 // This runs again after every key, so it changes the state only inside a handler.
@@ -25,7 +25,9 @@ pub fn show(edit app: App) {
       ask_for_room(app, "{needed_columns} by {needed_rows}", columns)
     } else {
       heading(app, columns)
+      ui.label(star_status(app.star()), style: Style { color: grain_color }, align: :right)
       show_map(app)
+      ui.label("")
       message(app, columns)
     }
 
@@ -144,6 +146,12 @@ fn heading(app: App, columns: Size) {
   })
 }
 
+table star_status(star: Star) -> Str {
+  :to_be_won => "Star to win"
+  :won       => "Star won"
+  :forfeited => "Star lost"
+}
+
 // Words that are cut off can mislead, as when "27 moves" becomes "2…". So anything that may not fit
 // has several wordings, the longest first, and this picks one for a row of this width.
 fn fitted(wordings: [Text], columns: Int) -> Text {
@@ -163,9 +171,9 @@ fn ask_for_room(app: App, size: Str, columns: Size) {
 fn show_map(app: App) {
   lit = spotlight(app, ui.elapsed())
   if lit?.traveled is not none { _ = ui.every("travel", frame_time) }
-  ui.column(padding: (0, 1), () => ui.canvas((edit frame) => {
+  ui.canvas((edit frame) => {
     _ = picture.draw(edit frame, app.layout, app.game.sacks, lit)
-  }))
+  })
 }
 
 fn spotlight(app: App, now: Duration) -> Spotlight? {

@@ -29,6 +29,12 @@ fn screen_after(keys: Str, level: Int = 1, size: (Int, Int) = (80, 24)) -> Text 
 
 fn with_one_star(screen: Str) -> Text { screen.replace("Stars 0", "Stars 1") }
 
+fn with_star_won(screen: Str) -> Text {
+  with_one_star(screen).replace("Star to win", "   Star won")
+}
+
+fn with_star_lost(screen: Str) -> Text { screen.replace("Star to win", "  Star lost") }
+
 fn with_way_back(screen: Str) -> Text { screen.replace("u undo", "< previous level  u undo") }
 
 fn stocks_after(keys: Str) -> List<Text> {
@@ -95,7 +101,7 @@ test "the puzzle is solved when nobody is short, and is judged against par" {
 test "moves are counted against par, and u or Backspace takes one back" {
   expect screen_after("ab").contains("Moves 2   Par 2")
   expect screen_after(each("abu", "abU", "ab\x7f")) == screen_after("a")
-  expect screen_after("adu") == with_one_star(screen_after("a"))
+  expect screen_after("adu") == with_star_won(screen_after("a"))
   expect screen_after("auuu") == screen_after("")
 }
 
@@ -104,7 +110,8 @@ test "Backspace works on a terminal that sends it as Ctrl-H" {
 }
 
 test "r starts the same map again" {
-  expect screen_after(each("r", "abr", "aadr", "a?r")) == screen_after("")
+  expect screen_after(each("r", "abr", "aadr")) == screen_after("")
+  expect screen_after("a?r") == with_star_lost(screen_after(""))
 }
 
 test "undo takes back a restart, and then the moves before it" {
@@ -180,8 +187,8 @@ test "p works on a map that's solved over par, and the verdict offers it" {
 test "if par is in reach or made, p says so, and adds nothing to undo" {
   expect_on_level_2("cpy", 1, [-1, -1, 1, 3, 2], "Par is in reach")
   expect_on_level_2("cdep", 3, [0, 0, 2, 1, 1], "Par is made")
-  expect screen_after("cpyu", level: 2) == screen_after("", level: 2)
-  expect screen_after("cdepu", level: 2) == with_one_star(screen_after("cd", level: 2))
+  expect screen_after("cpyu", level: 2) == with_star_lost(screen_after("", level: 2))
+  expect screen_after("cdepu", level: 2) == with_star_won(screen_after("cd", level: 2))
 }
 
 test "p clears a hint" {
@@ -194,7 +201,7 @@ test "undo retraces moves, restarts and returns to par in the order that they ca
   passed = ["", "c", "ca", "cab", "c", "cd", "cda", "cd", "cdb", "cd", "", "e"]
   undos = each(1..passed.size)
   expect screen_after(keys + "u".repeat(undos), level: 2)
-    == screen_after(passed[passed.size - 1 - undos], level: 2)
+    == with_star_lost(screen_after(passed[passed.size - 1 - undos], level: 2))
 }
 
 test "p goes back through 10,000 moves, and one undo restores them" {
@@ -388,6 +395,24 @@ test "a level that's been gone back to says whether its star is to win, lost or 
 
   screen = screen_after(keys)
   expect screen.contains("Level 1   Moves 0   Par 2   Stars 1") and star_words(screen) == [words]
+}
+
+test "only help loses a star, and a question isn't help" {
+  expect star_words(screen_after(each("", "b", "aad", "pp", "ap", "bp", "aadp"))) == ["Star to win"]
+  expect star_words(screen_after(each("?", "?qn", "aadpy"))) == ["Star lost"]
+  expect star_words(screen_after(each("ppad", "adr?", "adp"))) == ["Star won"]
+}
+
+test "the smallest terminal has room for the map, its star and either question" {
+  (keys, message) = each(
+    ("", "Leave nobody short. Press a letter."),
+    ("p", "p costs the star. y goes ahead."),
+    ("pq", "Quit? Press y to quit."),
+  )
+
+  screen = screen_after(keys, size: (37, 13))
+  expect reader.read_map(screen).roads == ["AC", "BC", "BD"]
+  expect star_words(screen) == ["Star to win"] and screen.lines()[11] == message
 }
 
 fn has_quit_after(keys: Str) -> Bool {

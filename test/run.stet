@@ -29,7 +29,7 @@ fn word_after(shown: Str, words: Str) -> Text {
 
 // Types these keys, and returns the rows of the map once this level shows with no moves.
 fn Player.go_to(edit self, keys: Str, level: Int) -> Text {
-  @press(keys, "Level {level}   Moves 0").lines()[1..22].join("\n")
+  @press(keys, "Level {level}   Moves 0").lines()[2..22].join("\n")
 }
 
 fn Player.return_to(edit self, keys: Str, level: Int, map: Str) {
@@ -47,6 +47,7 @@ fn Player.solve_by_hints(edit self, level: Int) {
   }
 
   _ = @press("", "You made par with help")
+  _ = @press("", "Star lost")
 }
 
 // Starts the program with this seed or none, lets `play` use it, and quits.
@@ -89,6 +90,9 @@ fn play_from_the_start(edit player: Player) {
 
   // The keys go in batches, since the terminal's buffer is small.
   for sent in 100..=mess_size by 100 { _ = player.press("a".repeat(100), "Moves {sent} ") }
+  _ = player.press("p", "costs this level's star")
+  _ = player.press("y", "the move that lost par")
+  _ = player.press("u", "Moves {mess_size} ")
   _ = player.press("?", "Hint:")
   _ = player.press("p", "the move that lost par")
   _ = player.press("u", "Moves {mess_size} ")
