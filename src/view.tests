@@ -334,6 +334,11 @@ test "on the furthest level, Enter needs a solved map, even if it was solved on 
   expect_as_dealt(screen_after("aad\rccde<\r\rccde\r"), level: 3)
 }
 
+test "a carriage return and a line feed are one Enter, and a line feed alone is another" {
+  (keys, level) = each(("\r\n", 2), ("\r\n\r\n", 3), ("\r\n\r\n<<\n", 2), ("\r\n\r\n<<\n\n", 3))
+  expect screen_after("ad\rcde\r<<{keys}").contains("Level {level} ")
+}
+
 fn keys_after(keys: Str, level: Int) -> List<Text> {
   keys_in(screen_after(keys, level).lines()[23])
 }
