@@ -571,6 +571,44 @@ test "no keys cost a star but ?, or a y that comes straight after p" (presses: P
   }
 }
 
+// A run that has gone back from level 4 to level 1, so that each Enter shows.
+fn run_with_levels_ahead() -> (App, ui.Session) {
+  var app = App.new(1, 1), session = ui.Session.new((80, 24))
+  session.send_keys("{from_1_to_3}{par_on_level_3}\r<<<")
+  expect render(edit session, edit app).contains("Level 1 ")
+  (app, session)
+}
+
+type Stroke = carriage_return | line_feed | both | go_back | other(Press)
+
+fn Stroke.keys(self) -> List<Text> {
+  match self {
+    :carriage_return => ["\r"]
+    :line_feed => ["\n"]
+    :both => ["\r", "\n"]
+    :go_back => ["<"]
+    :other(press) => [press.key()]
+  }
+}
+
+// The plain run is on a terminal that only ever sends Enter as a carriage return.
+test "each Enter counts once, however it's sent and however slowly" (strokes: [Stroke; 12]) {
+  keys = strokes.flat_map(stroke => stroke.keys())
+  var (app, session) = run_with_levels_ahead()
+  var (plain_app, plain_session) = run_with_levels_ahead()
+  for at, key in keys {
+    session.send_keys(key)
+    if key != "\n" {
+      plain_session.send_keys(key)
+    } else if at == 0 or keys[at - 1] != "\r" {
+      plain_session.send_keys("\r")
+    }
+
+    expect render(edit session, edit app) == render(edit plain_session, edit plain_app)
+    session.advance(1h)
+  }
+}
+
 // The key that a byte stands for, as the other tests send it, or nothing if it has no job.
 fn usual_form(byte: u8) -> Text {
   match byte {
