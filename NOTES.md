@@ -38,6 +38,7 @@ None.
 - A large box also has a dot for each sack, or a ring for each that's missing, if there are 7 or fewer.
 - A solved map ignores the villages' keys until an undo, a restart or a p that goes back.
 - Letters work with or without Shift. Ctrl-H counts as Backspace and Ctrl-J as Enter, since some terminals send those keys that way.
+- A line feed also does nothing straight after Alt-Enter, or after an Enter that's sent as an escape sequence.
 - Levels go on after the tenth, with new maps that are just as hard. `--level` takes 1 to 1,000,000.
 - Each level has a fixed par, and no village starts with more than 6 sacks, or more than 6 short.
 - If the terminal is too small for the whole map, it shows just the size that it needs, or a question, and the list of keys. The keys still work.

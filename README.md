@@ -42,6 +42,8 @@ It needs a UTF-8 terminal. Every map fits in 80 by 24.
 | y | Agrees to the question on show |
 | Ctrl-C | Quits at once |
 
+Enter may arrive as a carriage return, a line feed, or both. When the very next key after a carriage return is a line feed, that line feed does nothing, however late it comes. Any other line feed is Enter. So if your keyboard has an Enter of each kind, as a keypad does under tmux, the line feed kind needs a second press straight after the other.
+
 ## What's proved
 These hold for every seed, map and position, and after any mix of moves, restarts, hints, returns to par, undos and changes of level.
 

@@ -1,4 +1,5 @@
 // What the screen shows, and what each key does.
+import bytes { encode_to, try_decode }
 import extra/term_ui as ui
 import extra/tui { Frame, Style }
 import ./app { App, Help, Question, Star }
@@ -47,11 +48,7 @@ fn handle_keys(edit app: App) {
     }
   }
 
-  ui.on_event(event => {
-    if is_typed(event) { app.drop_question() }
-    false
-  })
-
+  watch_keys(edit app)
   for village in 0..app.game.sacks.size {
     if is_letter_pressed(letter(village)) { app.give(village, ui.elapsed()) }
   }
@@ -63,6 +60,20 @@ fn handle_keys(edit app: App) {
   if is_letter_pressed('R') { app.restart() }
   if is_letter_pressed('P') { app.back_to_par() }
   if is_letter_pressed('Q') { app.ask_to_quit() }
+}
+
+// Drops any question, and passes the key on to its usual job. But it takes a line feed that comes
+// straight after a carriage return, since some terminals send both for one Enter.
+fn watch_keys(edit app: App) {
+  ui.with_state("keys", "enter", false, try_decode<Bool>, encode_to<Bool>, (edit after_return) => {
+    ui.on_event(event => {
+      if not is_typed(event) { return false }
+      app.drop_question()
+      is_same_enter = after_return and event is :key(:char('j'), :ctrl)
+      after_return = event is :key(:enter, _)
+      is_same_enter
+    })
+  })
 }
 
 // A few keys, such as the keypad's middle one, are `:unknown`, which `ui.intercept_keys` skips.

@@ -339,6 +339,22 @@ test "a carriage return and a line feed are one Enter, and a line feed alone is 
   expect screen_after("ad\rcde\r<<{keys}").contains("Level {level} ")
 }
 
+test "a line feed is Enter again once any other key has followed the carriage return" {
+  between = each(["y", "n", "q", "py"] + odd_keys[1..].map(key => "{key}"))
+  expect screen_after("ad\rcde\r<<\r{between}\n").contains("Level 3 ")
+}
+
+test "a line feed does nothing after a carriage return, even if the terminal's size has changed" {
+  var (app, session) = run_with_levels_ahead()
+  session.send_keys("\r")
+  _ = render(edit session, edit app)
+  session.resize((30, 8))
+  _ = render(edit session, edit app)
+  session.resize((80, 24))
+  session.send_keys("\n")
+  expect render(edit session, edit app).contains("Level 2 ")
+}
+
 fn keys_after(keys: Str, level: Int) -> List<Text> {
   keys_in(screen_after(keys, level).lines()[23])
 }

@@ -86,7 +86,7 @@ fn play_from_the_start(edit player: Player) {
   }
 
   for level in reverse 1..11 { player.return_to("<", level, maps[level - 1]) }
-  for level in 2..=11 { player.return_to("\r", level, maps[level - 1]) }
+  for level in 2..=11 { player.return_to("\r\n", level, maps[level - 1]) }
 
   // The keys go in batches, since the terminal's buffer is small.
   for sent in 100..=mess_size by 100 { _ = player.press("a".repeat(100), "Moves {sent} ") }
