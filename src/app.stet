@@ -128,6 +128,12 @@ pub fn App.give(edit self, giver: Village, now: Duration) {
     @game.moves == old @game.moves + [giver] and @past() == (old self).past() + [old @game.moves]
   }
 
+  // A move adds to the total just when it makes par while the star is still to be won.
+  spec could_win = (old self).star() is :to_be_won and not (old @game).is_solved()
+  claim @stars()
+    == (old self).stars()
+      + Int(could_win and @game.is_solved() and @game.moves.size == @game.puzzle.par)
+
   if @game.is_solved() { return }
   @help = none
   @gave_at = now

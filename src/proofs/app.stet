@@ -82,7 +82,8 @@ pub fn undo_retraces_every_step(seed: u64, level: Level, actions: [Action], now:
 
 // Watches a whole run, as a referee would. After every action, the total is the number of levels
 // that a move has solved in par with no help on that level before, on this visit or any other. A
-// return to par is help only if the very next action agrees to it.
+// return to par is help only if the very next action agrees to it. A level's star is to be won
+// until it's had help or been earned.
 pub fn stars_are_earned(seed: u64, first: Level, actions: [Action], now: Duration) -> Bool {
   claim result
 
@@ -111,6 +112,9 @@ pub fn stars_are_earned(seed: u64, first: Level, actions: [Action], now: Duratio
     }
 
     if app.stars() != earned.size or (app.star() is :won) != earned.has(app.level) { return false }
+    if (app.star() is :to_be_won) == (helped.has(app.level) or earned.has(app.level)) {
+      return false
+    }
   }
 
   true
