@@ -42,17 +42,18 @@ It needs a UTF-8 terminal. Every map fits in 80 by 24.
 | y | Agrees to the question on show |
 | Ctrl-C | Quits at once |
 
-Enter may arrive as a carriage return, a line feed, or both. When the very next key after a carriage return is a line feed, that line feed does nothing, however late it comes. Any other line feed is Enter. So if your keyboard has an Enter of each kind, as a keypad does under tmux, the line feed kind needs a second press straight after the other.
+Enter may arrive as a carriage return, a line feed, or both. When the very next key after a carriage return is a line feed, that line feed does nothing, however late it comes. Any other line feed is Enter. So if your keyboard has an Enter of each kind, as a keypad does under tmux, pressing the line feed one straight after the other does nothing, and you have to press it again.
 
 ## What's proved
-These hold for every seed, map and position, and after any mix of moves, restarts, hints, returns to par, undos and changes of level.
+These hold for every seed, map and position, and after any mix of moves, restarts, hints, returns to par, questions, undos and changes of level.
 
 - **Giving** sends one sack down each of the giver's roads. No grain appears or vanishes, and only the giver loses any. A village can always give, until the map is solved.
 - **Par.** Every map starts with a shortage, and can be solved in exactly par moves, but never in fewer.
 - **Traps.** From level 3 on, you can't make par by always picking a richest village.
 - **Hints.** An unsolved position always has a hint, and a hint is always for the position that you're in now. Following hints solves the map in the fewest moves possible from there.
-- **Back to par** takes back just enough of your latest moves to put par in reach, and names the village whose move lost it. If par is in reach or made, it takes nothing back and adds nothing to undo. The game is never wrong about whether par is in reach.
-- **Stars.** A level gives one star if you solve it in par before any help on it, counting help on earlier visits. It gives no others.
+- **Back to par,** once you've agreed or if it needn't ask, takes back just enough of your latest moves to put par in reach, and names the village whose move lost it. If par is in reach or made, it takes nothing back and adds nothing to undo. The game is never wrong about whether par is in reach.
+- **Stars.** A level gives one star if you solve it in par before any help on it, counting help on earlier visits. It gives no others. Its star is still to be won just until you've made par or had help there.
+- **Questions.** Only a hint, or agreeing to p's question, loses a star. p asks just when the star is still to be won, wherever you are on the map. Asking either question, or dropping it, changes nothing else: not the position, the stars, the hint or what undo will do.
 - **Restart** goes back to the start of the same map.
 - **Undo** takes back the latest move, restart or return to par that you haven't undone, and puts the sacks and the moves back exactly as they were. It stops only at the start of this visit to the map.
 - **The same map.** A map depends only on the seed and the level. So within a run, a level always has the same map, however you come to it.
@@ -67,8 +68,9 @@ The proofs leave out two things:
 
 ## What's only tested
 - What's drawn. Tests trace the roads back from the screen's text, for random maps and terminal sizes, with and without a hint or a traveling sack. Others read which village and roads are lit, and the dots and rings in a large box.
-- The keys and the words. Random runs of keys on random maps are played beside a plain model. After every key, the roads, the sacks, the score with its stars, the message, the lit village and whether ?, `<` and Enter are listed have to agree. That covers when a hint or a verdict offers p, and whether a verdict speaks of a star or of help. Every ASCII byte is also sent, and has to do its key's job or nothing.
-- That the terminal size which it asks for is the right one, and that every level fits 80 by 24. Wherever the map fits, the score, the message and the list of keys aren't cut off. Under 50 columns, the list may leave out `<`, and Enter on an unsolved map.
+- That only Ctrl-C, or y straight after q, ends a run by the keyboard, that only y agrees to a question, and that any other key drops it. Also that each Enter counts once, however it's sent. Each is tried on random runs of keys, or with every ASCII byte.
+- The keys and the words. Random runs of keys on random maps are played beside a plain model. After every key, the roads, the sacks, the score with its stars, the star's words, the message or question, the lit village and whether ?, `<` and Enter are listed have to agree. That covers when a hint or a verdict offers p, and whether a verdict speaks of a star or of help. Every ASCII byte is also sent, and has to do its key's job or nothing.
+- That the terminal size which it asks for is the right one, and that every level fits 80 by 24. Wherever the map fits, the score, the star's words, the message and the list of keys aren't cut off. Nor is a question, down to 8 columns. Under 50 columns, the list may leave out `<`, and Enter on an unsolved map.
 - That `--seed` and `--level` choose the map, and that two runs without a seed get different maps. For three seeds, levels 1 and 2 are compared with the maps that they had before there were traps.
 - That the dealer finds a map, and that it's connected and has its level's loops. The dealer tries random maps until one has the right par and, from level 3 on, a trap. That a map and p come with no wait was only timed by hand.
 
@@ -86,6 +88,6 @@ Nothing is proved about panics. An index or a count that the compiler couldn't s
 | game.stet | A puzzle and its par, undo, hints and going back to par |
 | proofs/ | The lemmas for the solver, traps and the game, and the claims about undo, stars, changing levels and where roads run |
 | atlas.stet, levels.stet | Random road maps, and the table of difficulty |
-| app.stet | The levels reached and their stars, the help on show, and the attempts that undo returns to |
+| app.stet | The levels reached and their stars, the help and the question on show, and the attempts that undo returns to |
 | picture.stet, view.stet, main.stet | Drawing the map, the screen and its keys, and starting up |
 | model.tests, reader.tests | For the tests: a plain version of the game, and a reader of screens |
