@@ -1,31 +1,8 @@
-// A Session runs the view with no terminal.
 import ./levels
 import ./model
+import ./player { Player, screen_after, standard_size }
 import ./reader { Lit }
 import ./rules { Road, Village }
-
-fn render_frame(edit session: ui.Session, edit app: App) -> Frame {
-  session.render((edit provider) => with ui.View = edit provider { show(edit app) })
-}
-
-fn render_now(edit session: ui.Session, edit app: App) -> Text {
-  render_frame(edit session, edit app).text()
-}
-
-// Handles the keys that were sent, and returns the screen once the sacks have arrived.
-fn render(edit session: ui.Session, edit app: App) -> Text {
-  _ = render_now(edit session, edit app)
-  session.advance(travel_time)
-  render_now(edit session, edit app)
-}
-
-// Returns the text on the screen after these keys are typed. The first map is the chain A, C, B, D,
-// in which A has 4, B and C are short 1, and D has 2.
-fn screen_after(keys: Str, level: Int = 1, size: (Int, Int) = (80, 24)) -> Text {
-  var app = App.new(1, level), session = ui.Session.new(size)
-  session.send_keys(keys)
-  render(edit session, edit app)
-}
 
 fn with_one_star(screen: Str) -> Text { screen.replace("Stars 0", "Stars 1") }
 
@@ -68,26 +45,25 @@ test "a village's key makes it give, with or without Shift" {
 }
 
 test "a sack travels away from the giver down each road, and then the screen rests" {
-  var app = App.new(1, 1), session = ui.Session.new((80, 24))
-  session.send_keys("c")
+  var player = Player.new()
 
   // C's two roads lead up from row 15 to row 7.
-  leaving = render_now(edit session, edit app).lines()
+  leaving = player.frame_after("c").text().lines()
   expect leaving[15].count("●") == 2 and leaving[7].count("●") == 0
-  expect session.next_timeout() == frame_time
+  expect player.session.next_timeout() == frame_time
 
-  session.advance(travel_time - 1ms)
-  arriving = render_now(edit session, edit app).lines()
+  player.session.advance(travel_time - 1ms)
+  arriving = player.frame().text().lines()
   expect arriving[15].count("●") == 0 and arriving[7].count("●") == 2
 
-  expect render(edit session, edit app).lines()[7].count("●") == 0
-  expect session.next_timeout() is none
+  expect player.screen().lines()[7].count("●") == 0
+  expect player.session.next_timeout() is none
 }
 
 test "no sack travels after an undo, a restart, going back to par or a change of level" {
-  var app = App.new(1, 1), session = ui.Session.new((80, 24))
-  session.send_keys(each("cbu", "cbr", "cbru", "abpy", "abpyu", "ad\rc<", "ad\r<c\r"))
-  expect reader.read_map(render_now(edit session, edit app)).sacks_near.is_empty()
+  var player = Player.new()
+  frame = player.frame_after(each("cbu", "cbr", "cbru", "abpy", "abpyu", "ad\rc<", "ad\r<c\r"))
+  expect reader.read_map(frame.text()).sacks_near.is_empty()
 }
 
 test "a letter that's on no village does nothing" { expect screen_after("ez") == screen_after("") }
@@ -131,18 +107,16 @@ test "a hint shows until the position changes" {
 }
 
 test "a hint lights up the village that it names, and after a move the giver is lit instead" {
-  var app = App.new(1, each(1..=10)), session = ui.Session.new((80, 24))
-  roads = app.game.puzzle.roads
-  for _ in 0..app.game.puzzle.par {
-    session.send_keys("?")
-    hinted = render_frame(edit session, edit app)
+  var player = Player.new(level: each(1..=10))
+  roads = player.app.game.puzzle.roads
+  for _ in 0..player.app.game.puzzle.par {
+    hinted = player.frame_after("?")
     village = hinted_village(hinted.text()) else panic("there's no hint")
     expect reader.read_lit(hinted, :cyan) == lit_around(roads, village)
     expect reader.read_lit(hinted, :yellow) == Lit {}
     expect reader.read_map(hinted.text()).roads == model.road_names(roads)
 
-    session.send_keys("{model.letter_of(village)}")
-    moved = render_frame(edit session, edit app)
+    moved = player.frame_after("{model.letter_of(village)}")
     expect reader.read_lit(moved, :yellow) == lit_around(roads, village)
     expect reader.read_lit(moved, :cyan) == Lit {}
     expect reader.read_map(moved.text()).roads == model.road_names(roads)
@@ -205,15 +179,13 @@ test "undo retraces moves, restarts and returns to par in the order that they ca
 }
 
 test "p goes back through 10,000 moves, and one undo restores them" {
-  var app = App.new(1, 2), session = ui.Session.new((80, 24))
-  for _ in 0..10_000 { app.give(0, 0s) }
-  session.send_keys("py")
-  screen = render(edit session, edit app)
+  var player = Player.new(level: 2)
+  for _ in 0..10_000 { player.app.give(0, 0s) }
+  screen = player.screen_after("py")
   expect screen.contains("Moves 0 ") and screen.contains("A gave, which was the move that lost par")
-  expect app.game.sacks == [-2, -1, 3, 2, 2]
+  expect player.app.game.sacks == [-2, -1, 3, 2, 2]
 
-  session.send_keys("u")
-  expect render(edit session, edit app).contains("Moves 10000 ")
+  expect player.screen_after("u").contains("Moves 10000 ")
 }
 
 const starred = "You made par, and this map has its star."
@@ -266,11 +238,10 @@ test "stars add up from map to map, and Enter goes on without one" {
 }
 
 test "a hint is help even while the terminal is too small to show it" {
-  var app = App.new(1, 2), session = ui.Session.new((20, 6))
-  session.send_keys("?cde")
-  _ = render(edit session, edit app)
-  session.resize((80, 24))
-  expect render(edit session, edit app).contains(helped)
+  var player = Player.new(level: 2, size: (20, 6))
+  player.press("?cde")
+  player.session.resize(standard_size)
+  expect player.screen().contains(helped)
 }
 
 test "Enter deals the next map, but only once this one is solved" {
@@ -345,14 +316,12 @@ test "a line feed is Enter again once any other key has followed the carriage re
 }
 
 test "a line feed does nothing after a carriage return, even if the terminal's size has changed" {
-  var (app, session) = run_with_levels_ahead()
-  session.send_keys("\r")
-  _ = render(edit session, edit app)
-  session.resize((30, 8))
-  _ = render(edit session, edit app)
-  session.resize((80, 24))
-  session.send_keys("\n")
-  expect render(edit session, edit app).contains("Level 2 ")
+  var player = run_with_levels_ahead()
+  player.press("\r")
+  player.session.resize((30, 8))
+  _ = player.screen()
+  player.session.resize(standard_size)
+  expect player.screen_after("\n").contains("Level 2 ")
 }
 
 fn keys_after(keys: Str, level: Int) -> List<Text> {
@@ -437,10 +406,9 @@ test "the smallest terminal has room for the map, its star and either question" 
 }
 
 fn has_quit_after(keys: Str) -> Bool {
-  var app = App.new(1, 1), session = ui.Session.new((80, 24))
-  session.send_keys(keys)
-  _ = render(edit session, edit app)
-  session.has_quit()
+  var player = Player.new()
+  player.press(keys)
+  player.session.has_quit()
 }
 
 test "a slip from a to q doesn't end the run" { expect not has_quit_after("ad\raq") }
@@ -517,22 +485,21 @@ test "a key that has no job drops a question too" {
 }
 
 test "a question outlasts a wait, a click and a change of size" {
-  var app = App.new(1, 1), session = ui.Session.new((30, 8))
-  session.send_keys("q\x1b[<0;1;1M\x1b[<0;1;1m")
-  _ = render(edit session, edit app)
-  session.advance(1h)
-  session.resize((80, 24))
-  expect render(edit session, edit app) == screen_after("q")
+  var player = Player.new(size: (30, 8))
+  player.press("q\x1b[<0;1;1M\x1b[<0;1;1m")
+  player.session.advance(1h)
+  player.session.resize(standard_size)
+  expect player.screen() == screen_after("q")
 }
 
 test "in a terminal that's too small, a whole question shows in place of the request for room" {
-  var app = App.new(1, 10), session = ui.Session.new((80, 24))
+  var player = Player.new(level: 10)
   (key, subject) = each(("q", "Quit"), ("p", "star"))
-  session.send_keys(key)
+  player.press(key)
   rows = each(1, 2, 3, 8, 17)
   for columns in 8..=80 {
-    session.resize((columns, rows))
-    screen = render(edit session, edit app)
+    player.session.resize((columns, rows))
+    screen = player.screen()
     question = screen.lines()[0]
     expect question.contains(subject) and question.words().has("y")
     expect not question.contains("…") and not screen.contains("63 by 18")
@@ -560,39 +527,36 @@ test "a run ends just at Ctrl-C, or at a y that comes straight after q" (
   rows: u8,
   presses: Presses,
 ) {
-  var app = App.new(1, 1), session = ui.Session.new((Int(columns), Int(rows))), previous = ""
+  var player = Player.new(size: (Int(columns), Int(rows))), previous = ""
   for press in presses {
-    session.send_keys(press.key())
-    _ = render(edit session, edit app)
+    player.press(press.key())
     key = press.key().lower_ascii()
-    expect session.has_quit() == (key == "\x03" or (previous == "q" and key == "y"))
-    if session.has_quit() { return }
+    expect player.session.has_quit() == (key == "\x03" or (previous == "q" and key == "y"))
+    if player.session.has_quit() { return }
     previous = key
   }
 }
 
 test "no keys cost a star but ?, or a y that comes straight after p" (presses: Presses) {
-  var app = App.new(1, 1), session = ui.Session.new((80, 24)), previous = ""
+  var player = Player.new(), previous = ""
   for press in presses {
-    (level, star) = (app.level, app.star())
-    session.send_keys(press.key())
-    _ = render(edit session, edit app)
+    (level, star) = (player.app.level, player.app.star())
+    player.press(press.key())
     key = press.key().lower_ascii()
-    if app.level == level and star is not :forfeited and app.star() is :forfeited {
+    if player.app.level == level and star is not :forfeited and player.app.star() is :forfeited {
       expect key == "?" or (previous == "p" and key == "y")
     }
 
-    if session.has_quit() { return }
+    if player.session.has_quit() { return }
     previous = key
   }
 }
 
 // A run that has gone back from level 4 to level 1, so that each Enter shows.
-fn run_with_levels_ahead() -> (App, ui.Session) {
-  var app = App.new(1, 1), session = ui.Session.new((80, 24))
-  session.send_keys("{from_1_to_3}{par_on_level_3}\r<<<")
-  expect render(edit session, edit app).contains("Level 1 ")
-  (app, session)
+fn run_with_levels_ahead() -> Player {
+  var player = Player.new()
+  expect player.screen_after("{from_1_to_3}{par_on_level_3}\r<<<").contains("Level 1 ")
+  player
 }
 
 type Stroke = carriage_return | line_feed | both | go_back | other(Press)
@@ -610,18 +574,18 @@ fn Stroke.keys(self) -> List<Text> {
 // The plain run is on a terminal that only ever sends Enter as a carriage return.
 test "each Enter counts once, however it's sent and however slowly" (strokes: [Stroke; 12]) {
   keys = strokes.flat_map(stroke => stroke.keys())
-  var (app, session) = run_with_levels_ahead()
-  var (plain_app, plain_session) = run_with_levels_ahead()
+  var player = run_with_levels_ahead()
+  var plain = run_with_levels_ahead()
   for at, key in keys {
-    session.send_keys(key)
+    player.session.send_keys(key)
     if key != "\n" {
-      plain_session.send_keys(key)
+      plain.session.send_keys(key)
     } else if at == 0 or keys[at - 1] != "\r" {
-      plain_session.send_keys("\r")
+      plain.session.send_keys("\r")
     }
 
-    expect render(edit session, edit app) == render(edit plain_session, edit plain_app)
-    session.advance(1h)
+    expect player.screen() == plain.screen()
+    player.session.advance(1h)
   }
 }
 
@@ -676,12 +640,11 @@ test "the size that's asked for is enough from the first move to the last, and n
   expect reader.read_map(screen_after("", level, (columns - 1, rows))).stocks.is_empty()
   expect reader.read_map(screen_after("", level, (columns, rows - 1))).stocks.is_empty()
 
-  var app = App.new(1, level), session = ui.Session.new((columns, rows))
-  roads = model.road_names(app.game.puzzle.roads)
-  while app.game.hint() is some(hint) {
+  var player = Player.new(level: level, size: (columns, rows))
+  roads = model.road_names(player.app.game.puzzle.roads)
+  while player.app.game.hint() is some(hint) {
     for key in ['?', model.letter_of(hint.giver)] {
-      session.send_keys("{key}")
-      expect reader.read_map(render(edit session, edit app)).roads == roads
+      expect reader.read_map(player.screen_after("{key}")).roads == roads
     }
   }
 }
@@ -692,21 +655,20 @@ test "a narrow terminal gets all of a hint's count" {
 
 // It takes 8 columns to write a size.
 test "a terminal that's too small shows the whole size that it needs, and no other number" {
-  var app = App.new(1, 10), session = ui.Session.new((80, 24))
-  session.send_keys(each("", "aaa?"))
+  var player = Player.new(level: 10)
+  player.press(each("", "aaa?"))
   rows = each(1, 2, 3, 5, 17)
   for columns in 8..=80 {
-    session.resize((columns, rows))
-    expect render(edit session, edit app).words().filter(word => word[0].is_digit()) == ["63", "18"]
+    player.session.resize((columns, rows))
+    expect player.screen().words().filter(word => word[0].is_digit()) == ["63", "18"]
   }
 }
 
 test "the keys still work while the terminal is too small" {
-  var app = App.new(1, 1), session = ui.Session.new((20, 6))
-  session.send_keys("bcub")
-  expect reader.read_map(render(edit session, edit app)).stocks.is_empty()
-  session.resize((80, 24))
-  expect render(edit session, edit app) == screen_after("bb")
+  var player = Player.new(size: (20, 6))
+  expect reader.read_map(player.screen_after("bcub")).stocks.is_empty()
+  player.session.resize(standard_size)
+  expect player.screen() == screen_after("bb")
 }
 
 test "a screen of any size can be drawn" (columns: u8, rows: u8) {
@@ -725,19 +687,17 @@ test "after any keys, pressing the letters that the hints name solves the map" (
   level: u8,
   choices: List<u8>,
 ) {
-  var app = App.new(seed, 1 + level % 10), session = ui.Session.new((80, 24))
-  var screen = render(edit session, edit app)
+  var player = Player.new(level: 1 + level % 10, seed: seed)
+  var screen = player.screen()
   for choice in choices.first_items(20) {
-    events = session.active_events().filter(event => event is not :key(:char('q' | 'Q'), _))
-    session.send_event(events[choice % events.size])
-    screen = render(edit session, edit app)
+    events = player.session.active_events().filter(event => event is not :key(:char('q' | 'Q'), _))
+    player.session.send_event(events[choice % events.size])
+    screen = player.screen()
   }
 
   while not screen.contains("Nobody is short") {
-    session.send_keys("?")
-    advice = render(edit session, edit app).cut_text("Hint: let ").1 else panic("there's no hint")
-    session.send_keys(advice[..1])
-    screen = render(edit session, edit app)
+    advice = player.screen_after("?").cut_text("Hint: let ").1 else panic("there's no hint")
+    screen = player.screen_after(advice[..1])
   }
 
   expect reader.read_map(screen).stocks.values().all(stock => stock.starts_with("has"))
@@ -768,8 +728,7 @@ type Steps = List<Step> where it.size <= 40
 type Trial {
   seed: u64,
   level: Int,
-  app: App,
-  session: ui.Session,
+  player: Player,
   table: model.Table,
   answer: Answer? = none,
   // The words of the question on show.
@@ -788,8 +747,7 @@ fn table_for(seed: u64, level: Int) -> model.Table {
 
 fn Trial.press(edit self, keys: Str) -> Frame {
   if not keys.is_empty() { @question = none }
-  @session.send_keys(keys)
-  render_frame(edit @session, edit @app)
+  @player.frame_after(keys)
 }
 
 fn Trial.can_go_on(self) -> Bool { @table.is_solved() or @put_away.has(@level + 1) }
@@ -838,7 +796,7 @@ fn Trial.take_step(edit self, step: Step) -> Frame {
       if hinted_village(frame.text()) is some(giver) { @take_step(:give(u8(giver))) } else { frame }
     }
     :best_move => {
-      hint = @app.game.hint() else return @press("")
+      hint = @player.app.game.hint() else return @press("")
       @take_step(:give(u8(hint.giver)))
     }
     :back_to_par => {
@@ -871,7 +829,7 @@ fn Trial.take_step(edit self, step: Step) -> Frame {
     }
     :idle_key => @press("n")
     :wait => {
-      @session.advance(travel_time / 2)
+      @player.session.advance(travel_time / 2)
       @press("")
     }
   }
@@ -892,7 +850,7 @@ fn Trial.expected_message(self) -> Text {
 
   if @answer is some(:hint) {
     // The model doesn't choose among the best moves, and `Game.hint` is proved.
-    hint = @app.game.hint() else panic("there's no hint")
+    hint = @player.app.game.hint() else panic("there's no hint")
     distance = hint.moves_left.with_noun("move", "moves")
     move = "let {model.letter_of(hint.giver)} give."
     if @table.is_par_in_reach(present) {
@@ -942,7 +900,7 @@ fn Trial.expect_agreement(self, frame: Frame) {
 
   // A question covers a hint's words, but its village stays lit.
   shows_hint = @answer is some(:hint)
-  hinted = if shows_hint { @app.game.hint()?.giver } else { none }
+  hinted = if shows_hint { @player.app.game.hint()?.giver } else { none }
   last_giver = if shows_hint { none } else { present.moves.last() }
   expect hinted_village(screen) == if @question is none { hinted } else { none }
   for (color, village) in [(tui.Color.cyan, hinted), (tui.Color.yellow, last_giver)] {
@@ -955,8 +913,7 @@ fn play_beside_model(seed: u64, level: Int, steps: [Step]) -> Trial {
   var trial = Trial {
     seed,
     level,
-    app: App.new(seed, level),
-    session: ui.Session.new((80, 24)),
+    player: Player.new(level, seed: seed),
     table: table_for(seed, level),
   }
 
@@ -1030,9 +987,11 @@ test "the screen says Star to win just when making par without help adds one to 
   steps: Steps,
 ) {
   var trial = play_beside_model(1, 1, steps_from_1_to_3() + steps)
-  (before, total) = (trial.press("").text(), trial.app.stars())
+  (before, total) = (trial.press("").text(), trial.player.app.stars())
   _ = trial.press("r")
-  while trial.app.game.hint() is some(hint) { _ = trial.press("{model.letter_of(hint.giver)}") }
+  while trial.player.app.game.hint() is some(hint) {
+    _ = trial.press("{model.letter_of(hint.giver)}")
+  }
 
   after = trial.press("").text()
   expect after.contains("You made par")
@@ -1087,10 +1046,10 @@ fn Trial.expect_whole_words_at_every_width(edit self) {
   wide = @press("").text().lines().map(line => "{line}")
   star = star_words(wide.join("\n"))
   score = wide[0].trim_prefix("Grain for Every Village").words().list().join(" ")
-  (narrowest, map_rows) = picture.smallest_size(@app.layout)
+  (narrowest, map_rows) = picture.smallest_size(@player.app.layout)
   rows = map_rows + rows_around_map
   for columns in narrowest..=80 {
-    @session.resize((columns, rows))
+    @player.session.resize((columns, rows))
     screen = @press("").text()
     lines = screen.lines()
     expect lines[0].words().list().join(" ").ends_with(score)
@@ -1099,7 +1058,7 @@ fn Trial.expect_whole_words_at_every_width(edit self) {
 
     // It takes 50 columns to list every key.
     keys = keys_in(lines[rows - 1])
-    optional: List<Text> = if @app.game.is_solved() { ["<"] } else { ["<", "enter"] }
+    optional: List<Text> = if @player.app.game.is_solved() { ["<"] } else { ["<", "enter"] }
     expect keys
       == keys_in(wide[23]).filter(key => keys.has(key) or columns >= 50 or not optional.has(key))
     expect lines[rows - 1].ends_with("q quit")
