@@ -31,10 +31,10 @@ fn map_after(arguments: List<Text>, keys: Str = "") -> reader.Seen {
   reader.read_map(last_screen())
 }
 
-fn is_start_of(seen: reader.Seen, seed: u64, level: Int) -> Bool {
+fn expect_start_of(seen: reader.Seen, seed: u64, level: Int) {
   puzzle = levels.deal(seed, level).puzzle
-  seen.roads == model.road_names(puzzle.roads)
-    and seen.stocks.values() == puzzle.sacks.map(held => model.in_words(held))
+  expect seen.roads == model.road_names(puzzle.roads)
+  seen.expect_sacks(puzzle.sacks)
 }
 
 test "q and then y quits, and the terminal is put back" {
@@ -75,12 +75,12 @@ test "--level chooses where to start" {
 test "--seed chooses the map" {
   run_as_written()
   (seed, level) = (each(0, 42, u64.max_value()), each(10, 1_000_000))
-  expect is_start_of(map_after(["--seed", "{seed}", "--level", "{level}"]), seed, level)
+  expect_start_of(map_after(["--seed", "{seed}", "--level", "{level}"]), seed, level)
 }
 
 test "the seed carries on to the next map" {
   run_as_written()
-  expect is_start_of(map_after(["--seed", "1"], "ad\r"), seed: 1, level: 2)
+  expect_start_of(map_after(["--seed", "1"], "ad\r"), seed: 1, level: 2)
 }
 
 test "without --seed, each run has its own map" {

@@ -71,12 +71,8 @@ test "the roads that can be traced on the screen are just the map's" (
   (columns, rows) = smallest_size(dealt.layout)
   size = (columns + extra_columns % 128, rows + extra_rows % 48)
   seen = reader.read_map(drawn(dealt.layout, dealt.puzzle.sacks, size) else panic("it didn't fit"))
-  roads = dealt.puzzle.roads.map(road => "{letter(road.from)}{letter(road.to)}")
-  expect seen.roads == roads.sorted()
-  expect seen.stocks.size == dealt.puzzle.sacks.size
-  for village, held in dealt.puzzle.sacks {
-    expect seen.stocks[letter(village)] == if held < 0 { "short {-held}" } else { "has {held}" }
-  }
+  expect seen.roads == model.road_names(dealt.puzzle.roads)
+  seen.expect_sacks(dealt.puzzle.sacks)
 }
 
 test "a spotlight picks out one village and its roads, and hides no road" (
@@ -98,8 +94,7 @@ test "a spotlight picks out one village and its roads, and hides no road" (
   own_roads = model.road_names(model.roads_from(dealt.puzzle.roads, village))
   expect seen.roads == model.road_names(dealt.puzzle.roads)
   expect seen.sacks_near.keys().sorted() == if traveled is none { [] } else { own_roads }
-  expect reader.read_lit(frame, :cyan)
-    == Lit { villages: [model.letter_of(village)], roads: own_roads }
+  expect reader.read_lit(frame, :cyan) == Lit.around(dealt.puzzle.roads, village)
 }
 
 // The smallest size has the shortest roads, where a sack covers half of one.

@@ -1,5 +1,7 @@
-// Reads a map back from a screen, as a player would. It calls none of the program.
+// Reads a screen back, as a player would. It calls none of the program.
 import extra/tui { Color, Frame }
+import ./model
+import ./rules { Road }
 
 pub data Seen {
   // What each village's box says, by its letter.
@@ -24,6 +26,53 @@ type Screen { rows: List<List<Char>> }
 
 const lines = [('─', 1, 0), ('│', 0, 1), ('\u{2572}', 1, 1), ('\u{2571}', -1, 1)]
 const sack = '●'
+
+// This has the heading. If the map doesn't fit, it has the request for room, or a question.
+pub fn top_row(screen: Str) -> Text { rows_of(screen)[0] }
+
+// While the map shows, the last two rows have the message and the list of keys.
+pub fn message_row(screen: Str) -> Text { rows_of(screen).last_items(2)[0] }
+
+pub fn key_row(screen: Str) -> Text { rows_of(screen).last_items(2)[1] }
+
+// The screen without its list of keys, which depends on the levels that the run has reached.
+pub fn above_keys(screen: Str) -> Text { screen.cut_last('\n').0 }
+
+fn rows_of(screen: Str) -> List<Text> { screen.split('\n').map(row => "{row}") }
+
+// The keys that are listed, each of which has to be followed by a word for its job.
+pub fn listed_keys(screen: Str) -> List<Text> {
+  words = key_row(screen).words().map(word => "{word}")
+  keys = words.filter(word => word.size == 1 or word == "enter")
+  expect keys.all(key => words[(words.find(key) else panic("it's gone")) + 1].size > 1)
+  keys
+}
+
+// Each of the three things that a screen can say of a star, as often as it says it.
+pub fn star_words(screen: Str) -> List<Text> {
+  all: List<Text> = ["Star to win", "Star won", "Star lost"]
+  all.flat_map(words => List.filled(screen.count(words), words))
+}
+
+// The village that the hint's words name.
+pub fn hinted_village(screen: Str) -> Size? {
+  advice = try screen.cut_text("Hint: let ").1
+  Size.of(Int(advice[0]) - 'A')
+}
+
+// Expects just these villages, lettered in reading order, each with these sacks.
+pub fn Seen.expect_sacks(self, sacks: [Int]) {
+  expect @stocks.keys() == List.filled_by(sacks.size, village => model.letter_of(village))
+  expect @stocks.values() == sacks.map(held => model.in_words(held))
+}
+
+// What a spotlight on this village should light.
+pub fn Lit.around(roads: [Road], village: Size) -> Lit {
+  Lit {
+    villages: [model.letter_of(village)],
+    roads: model.road_names(model.roads_from(roads, village)),
+  }
+}
 
 // Panics at any piece of a line that doesn't run straight from one box to another, and at a sack
 // that's on no road.

@@ -1,8 +1,18 @@
 import ./levels
 import ./model
 import ./player { Player, screen_after, standard_size }
-import ./reader { Lit }
-import ./rules { Road, Village }
+import ./reader {
+  Lit, above_keys, hinted_village, key_row, listed_keys, message_row, star_words, top_row,
+}
+
+fn expect_position(screen: Str, moves: Int, sacks: [Int], message: Str) {
+  expect top_row(screen).contains("Moves {moves} ") and message_row(screen).contains(message)
+  reader.read_map(screen).expect_sacks(sacks)
+}
+
+fn expect_stars(screen: Str, total: Int, message: Str) {
+  expect top_row(screen).ends_with("Stars {total}") and message_row(screen).contains(message)
+}
 
 fn with_one_star(screen: Str) -> Text { screen.replace("Stars 0", "Stars 1") }
 
@@ -14,33 +24,15 @@ fn with_star_lost(screen: Str) -> Text { screen.replace("Star to win", "  Star l
 
 fn with_way_back(screen: Str) -> Text { screen.replace("u undo", "< previous level  u undo") }
 
-fn stocks_after(keys: Str) -> List<Text> {
-  stocks = reader.read_map(screen_after(keys)).stocks
-  "ABCD".char_list().map(village => stocks[village])
-}
-
-// The village that the hint's words name.
-fn hinted_village(screen: Str) -> Village? {
-  advice = try screen.cut_text("Hint: let ").1
-  Size.of(Int(advice[0]) - 'A')
-}
-
-fn lit_around(roads: [Road], village: Village) -> Lit {
-  Lit {
-    villages: [model.letter_of(village)],
-    roads: model.road_names(model.roads_from(roads, village)),
-  }
-}
-
 test "the first screen shows the map, the goal and the keys" {
   screen = screen_after("")
   expect reader.read_map(screen).roads == ["AC", "BC", "BD"]
-  expect stocks_after("") == ["has 4", "short 1", "short 1", "has 2"]
+  reader.read_map(screen).expect_sacks([4, -1, -1, 2])
   expect screen.contains(each("Leave nobody short.", "all its roads.", "hint", "undo", "quit"))
 }
 
 test "a village's key makes it give, with or without Shift" {
-  expect stocks_after(each("b", "B")) == ["has 4", "short 3", "has 0", "has 3"]
+  reader.read_map(screen_after(each("b", "B"))).expect_sacks([4, -3, 0, 3])
   expect screen_after("b").contains("B gave 2 sacks. 1 village is short.")
 }
 
@@ -112,55 +104,56 @@ test "a hint lights up the village that it names, and after a move the giver is 
   for _ in 0..player.app.game.puzzle.par {
     hinted = player.frame_after("?")
     village = hinted_village(hinted.text()) else panic("there's no hint")
-    expect reader.read_lit(hinted, :cyan) == lit_around(roads, village)
+    expect reader.read_lit(hinted, :cyan) == Lit.around(roads, village)
     expect reader.read_lit(hinted, :yellow) == Lit {}
     expect reader.read_map(hinted.text()).roads == model.road_names(roads)
 
     moved = player.frame_after("{model.letter_of(village)}")
-    expect reader.read_lit(moved, :yellow) == lit_around(roads, village)
+    expect reader.read_lit(moved, :yellow) == Lit.around(roads, village)
     expect reader.read_lit(moved, :cyan) == Lit {}
     expect reader.read_map(moved.text()).roads == model.road_names(roads)
   }
 }
 
 test "the list has every key that works, whether or not par is in reach" {
-  expect screen_after(each("", "a", "b")).lines()[23]
+  expect key_row(screen_after(each("", "a", "b")))
     == "? hint  u undo  r restart  p back to par  q quit"
-  expect screen_after(each("ad", "aad")).lines()[23]
+  expect key_row(screen_after(each("ad", "aad")))
     == "enter next  u undo  r restart  p back to par  q quit"
-}
-
-// On level 2, A to E hold -2, -1, 3, 2 and 2. Par is 3: c, d and e, in any order.
-fn expect_on_level_2(keys: Str, moves: Int, sacks: [Int], message: Str) {
-  screen = screen_after(keys, level: 2)
-  expect screen.contains("Moves {moves} ") and screen.lines()[22].contains(message)
-  for village, held in sacks {
-    expect reader.read_map(screen).stocks[model.letter_of(village)] == model.in_words(held)
-  }
 }
 
 test "p goes back to before the move that lost par, and one undo takes all of that back" {
   p = each("py", "PY")
-  expect_on_level_2("cab{p}", 1, [-1, -1, 1, 3, 2], "A gave, which was the move that lost par.")
-  expect_on_level_2("cab{p}u", 3, [-3, -2, 2, 4, 3], "B gave 1 sack.")
-  expect_on_level_2("cab{p}uu", 2, [-3, -1, 2, 4, 2], "A gave 2 sacks.")
+  expect_position(
+    screen_after("cab{p}", level: 2),
+    1,
+    [-1, -1, 1, 3, 2],
+    "A gave, which was the move that lost par.",
+  )
+  expect_position(screen_after("cab{p}u", level: 2), 3, [-3, -2, 2, 4, 3], "B gave 1 sack.")
+  expect_position(screen_after("cab{p}uu", level: 2), 2, [-3, -1, 2, 4, 2], "A gave 2 sacks.")
 }
 
 test "a hint offers p just when par is out of reach" {
-  expect screen_after("c?", level: 2).lines()[22]
+  expect message_row(screen_after("c?", level: 2))
     == "Hint: let D give. The best finish from here takes 2 moves."
-  expect screen_after("c?c?", level: 2).lines()[22]
+  expect message_row(screen_after("c?c?", level: 2))
     == "Hint: let D give. The best finish takes 2 moves. Par is out of reach: press p."
 }
 
 test "p works on a map that's solved over par, and the verdict offers it" {
   expect screen_after("ccde", level: 2).contains("1 move over par. Press p to go back")
-  expect_on_level_2("ccdepy", 1, [-1, -1, 1, 3, 2], "C gave, which was the move that lost par.")
+  expect_position(
+    screen_after("ccdepy", level: 2),
+    1,
+    [-1, -1, 1, 3, 2],
+    "C gave, which was the move that lost par.",
+  )
 }
 
 test "if par is in reach or made, p says so, and adds nothing to undo" {
-  expect_on_level_2("cpy", 1, [-1, -1, 1, 3, 2], "Par is in reach")
-  expect_on_level_2("cdep", 3, [0, 0, 2, 1, 1], "Par is made")
+  expect_position(screen_after("cpy", level: 2), 1, [-1, -1, 1, 3, 2], "Par is in reach")
+  expect_position(screen_after("cdep", level: 2), 3, [0, 0, 2, 1, 1], "Par is made")
   expect screen_after("cpyu", level: 2) == with_star_lost(screen_after("", level: 2))
   expect screen_after("cdepu", level: 2) == with_star_won(screen_after("cd", level: 2))
 }
@@ -192,40 +185,35 @@ const starred = "You made par, and this map has its star."
 const helped = "You made par with help"
 const par_on_level_3 = "abff"
 
-fn expect_stars(keys: Str, stars: Int, message: Str) {
-  lines = screen_after(keys, level: 2).lines().map(line => "{line}")
-  expect lines[0].ends_with("Stars {stars}") and lines[22].contains(message)
-}
-
 test "the heading counts stars from 0, whatever the first level" {
   expect screen_after("", each(10, 1_000_000)).contains("Moves 0   Par 12   Stars 0\n")
 }
 
 test "a finish over par has no star, and nor has a par after p" {
-  expect_stars("ccde", 0, "1 move over par")
-  expect_stars("ccdepyde", 0, helped)
+  expect_stars(screen_after("ccde", level: 2), 0, "1 move over par")
+  expect_stars(screen_after("ccdepyde", level: 2), 0, helped)
 }
 
 test "undo, restart and a ? on a solved map aren't help" {
-  expect_stars(each("ccde?uuude", "abrcde"), 1, starred)
+  expect_stars(screen_after(each("ccde?uuude", "abrcde"), level: 2), 1, starred)
 }
 
 test "a map keeps its star through undo, restart and later help, and never gives a second" {
-  expect_stars("cde", 1, starred)
-  expect_stars("cdeu", 1, "D gave")
-  expect_stars("cdeue", 1, starred)
-  expect_stars("cdeuer?cde", 1, starred)
-  expect_stars("cdep", 1, "Par is made with a star")
+  expect_stars(screen_after("cde", level: 2), 1, starred)
+  expect_stars(screen_after("cdeu", level: 2), 1, "D gave")
+  expect_stars(screen_after("cdeue", level: 2), 1, starred)
+  expect_stars(screen_after("cdeuer?cde", level: 2), 1, starred)
+  expect_stars(screen_after("cdep", level: 2), 1, "Par is made with a star")
   expect screen_after("cdeuer?cde\r", level: 2).contains("Level 3   Moves 0   Par 4   Stars 1")
 }
 
 test "a restart doesn't take back a hint, but the next map has no help against it" {
-  expect_stars("c?c?rcde", 0, helped)
-  expect_stars("c?c?rcde\r{par_on_level_3}", 1, starred)
+  expect_stars(screen_after("c?c?rcde", level: 2), 0, helped)
+  expect_stars(screen_after("c?c?rcde\r{par_on_level_3}", level: 2), 1, starred)
 }
 
 test "p is help even when it changes no position, and undo doesn't take that back" {
-  expect_stars("cpyucde", 0, helped)
+  expect_stars(screen_after("cpyucde", level: 2), 0, helped)
 }
 
 test "neither a stray p nor one that the verdict suggests takes the star by itself" {
@@ -233,7 +221,7 @@ test "neither a stray p nor one that the verdict suggests takes the star by itse
 }
 
 test "stars add up from map to map, and Enter goes on without one" {
-  expect_stars("cde\r{par_on_level_3}", 2, starred)
+  expect_stars(screen_after("cde\r{par_on_level_3}", level: 2), 2, starred)
   expect screen_after("ccde\r", level: 2).contains("Level 3   Moves 0   Par 4   Stars 0")
 }
 
@@ -253,9 +241,6 @@ test "the keypad's Enter works under tmux, which sends it as a line feed" {
   expect screen_after("ad\n") == with_way_back(with_one_star(screen_after("", level: 2)))
 }
 
-// The screen without its list of keys, which depends on the levels that the run has reached.
-fn above_keys(screen: Str) -> Text { screen.lines()[..23].join("\n") }
-
 // Runs that start at level 2, and at level 1, and reach level 3 with no star.
 const from_2_to_3 = "ccde\r"
 const from_1_to_3 = "aad\rccde\r"
@@ -267,16 +252,16 @@ fn expect_as_dealt(screen: Str, level: Int) {
 test "< gives another try at a map that was finished over par, which can still earn its star" {
   back = "{from_2_to_3}<"
   expect screen_after(back, level: 2).contains("Level 2   Moves 0   Par 3   Stars 0")
-  expect_on_level_2(back, 0, [-2, -1, 3, 2, 2], "Leave nobody short.")
+  expect_position(screen_after(back, level: 2), 0, [-2, -1, 3, 2, 2], "Leave nobody short.")
   expect screen_after("{back}u", level: 2) == screen_after(back, level: 2)
-  expect_stars("{back}ucde", 1, starred)
+  expect_stars(screen_after("{back}ucde", level: 2), 1, starred)
   expect above_keys(screen_after("{back}ucde\r", level: 2))
     == above_keys(with_one_star(screen_after("", level: 3)))
 }
 
 test "< changes nothing on the level that the run started at" {
-  expect_on_level_2("c<", 1, [-1, -1, 1, 3, 2], "C gave")
-  expect_stars("c<de", 1, starred)
+  expect_position(screen_after("c<", level: 2), 1, [-1, -1, 1, 3, 2], "C gave")
+  expect_stars(screen_after("c<de", level: 2), 1, starred)
 
   keys = each("c", "c?", "capy", "cde", "{from_2_to_3}<c?")
   after = each("", "u")
@@ -285,7 +270,7 @@ test "< changes nothing on the level that the run started at" {
 
 test "< and Enter show their maps as dealt, with no hint and nothing to undo" {
   moved = "{from_2_to_3}b"
-  expect_on_level_2(moved, 1, [3, 1, 1, -1, -2, 2], "B gave")
+  expect_position(screen_after(moved, level: 2), 1, [3, 1, 1, -1, -2, 2], "B gave")
 
   more = each("", "?", "r", "ccpy")
   expect_as_dealt(screen_after("{moved}{more}<{each("", "u")}", level: 2), level: 2)
@@ -324,18 +309,16 @@ test "a line feed does nothing after a carriage return, even if the terminal's s
   expect player.screen_after("\n").contains("Level 2 ")
 }
 
-fn keys_after(keys: Str, level: Int) -> List<Text> {
-  keys_in(screen_after(keys, level).lines()[23])
-}
+fn keys_after(keys: Str, level: Int) -> List<Text> { listed_keys(screen_after(keys, level)) }
 
 test "the list has < and Enter just when they'd do something" {
   expect keys_after("c<", level: 2) == ["?", "u", "r", "p", "q"]
   expect keys_after("{from_2_to_3}b", level: 2) == ["?", "<", "u", "r", "p", "q"]
   expect keys_after("{from_2_to_3}b<", level: 2) == ["?", "enter", "u", "r", "p", "q"]
   expect keys_after("aad\rccde<\r", level: 1) == ["?", "<", "u", "r", "p", "q"]
-  expect screen_after("aad\rccde").lines()[23]
+  expect key_row(screen_after("aad\rccde"))
     == "enter next  < previous level  u undo  r restart  p back to par  q quit"
-  expect screen_after("{from_1_to_3}<<<b\r").lines()[23]
+  expect key_row(screen_after("{from_1_to_3}<<<b\r"))
     == "? hint  enter next  < previous level  u undo  r restart  p back to par  q quit"
 }
 
@@ -351,29 +334,35 @@ test "a narrow list leaves out Enter on an unsolved map, and then <, only for wa
     ("<cde", 37, "enter go u undo r reset p par q quit"),
   )
 
-  expect screen_after(from_1_to_3 + keys, size: (columns, 24)).lines()[23] == list
+  expect key_row(screen_after(from_1_to_3 + keys, size: (columns, 24))) == list
 }
 
 test "leaving a level doesn't take back its help, in either direction" {
-  expect_stars("{each("?cde", "ccdepyde")}\r<cde", 0, helped)
-  expect_stars("{from_2_to_3}{each("?", "py")}<\r{par_on_level_3}", 0, helped)
+  expect_stars(screen_after("{each("?cde", "ccdepyde")}\r<cde", level: 2), 0, helped)
+  expect_stars(
+    screen_after("{from_2_to_3}{each("?", "py")}<\r{par_on_level_3}", level: 2),
+    0,
+    helped,
+  )
 }
 
 test "help on one level doesn't count against another" {
-  expect_stars("{from_2_to_3}?<cde", 1, starred)
-  expect_stars("{from_2_to_3}<?\r{par_on_level_3}", 1, starred)
+  expect_stars(screen_after("{from_2_to_3}?<cde", level: 2), 1, starred)
+  expect_stars(screen_after("{from_2_to_3}<?\r{par_on_level_3}", level: 2), 1, starred)
 }
 
 test "< and Enter leave the total of stars as it is, and no level gives a second" {
   both = "cde\r{par_on_level_3}"
-  expect_stars("{both}{each("<", "<\r", "\r<<\r\r")}", 2, "Leave nobody short.")
-  expect_stars("{both}{each("<cde", "<?cde", "<\r{par_on_level_3}")}", 2, starred)
-}
-
-// Each of the three things that a screen can say of a star, as often as it says it.
-fn star_words(screen: Str) -> List<Text> {
-  all: List<Text> = ["Star to win", "Star won", "Star lost"]
-  all.flat_map(words => List.filled(screen.count(words), words))
+  expect_stars(
+    screen_after("{both}{each("<", "<\r", "\r<<\r\r")}", level: 2),
+    2,
+    "Leave nobody short.",
+  )
+  expect_stars(
+    screen_after("{both}{each("<cde", "<?cde", "<\r{par_on_level_3}")}", level: 2),
+    2,
+    starred,
+  )
 }
 
 test "a level that's been gone back to says whether its star is to win, lost or won" {
@@ -402,7 +391,7 @@ test "the smallest terminal has room for the map, its star and either question" 
 
   screen = screen_after(keys, size: (37, 13))
   expect reader.read_map(screen).roads == ["AC", "BC", "BD"]
-  expect star_words(screen) == ["Star to win"] and screen.lines()[11] == message
+  expect star_words(screen) == ["Star to win"] and message_row(screen) == message
 }
 
 fn has_quit_after(keys: Str) -> Bool {
@@ -418,7 +407,7 @@ const quit_question = "Quit, and end this run? Press y to quit, or any other key
 test "q asks whether to quit, and only y or Y does" {
   asked = screen_after("ad\rcqq")
   expect asked.contains("Level 2   Moves 1   Par 3   Stars 1")
-  expect asked.lines()[22] == quit_question and not has_quit_after("ad\rcqq")
+  expect message_row(asked) == quit_question and not has_quit_after("ad\rcqq")
   expect screen_after("ad\rcqq{each("n", "ny")}") == screen_after("ad\rc")
   expect screen_after("ad\rcqqnyqde").contains("Moves 3   Par 3   Stars 2")
   expect not has_quit_after("ad\rcqqnyqde") and has_quit_after("ad\rcqqnyqdeq{each("y", "Y")}")
@@ -427,22 +416,20 @@ test "q asks whether to quit, and only y or Y does" {
 const star_question = "p costs this level's star. Press y to go ahead, or any other key to cancel."
 
 test "p asks while the star is still to be won, and acts at once when it's won" {
-  expect screen_after("pp").lines()[22] == star_question
+  expect message_row(screen_after("pp")) == star_question
   expect screen_after("ppad").contains("Stars 1")
-  expect screen_after("ppadp").lines()[22].contains("Par is made with a star")
+  expect message_row(screen_after("ppadp")).contains("Par is made with a star")
 }
 
 test "p takes no move back until y, so a restart can still win the star" {
   asked = screen_after("aadp")
-  expect asked.lines()[22] == star_question and asked.contains("Moves 3")
+  expect message_row(asked) == star_question and asked.contains("Moves 3")
   expect screen_after("aadprad").contains("Stars 1")
 }
 
 test "y goes back to par and costs the star, and after that p acts at once" {
   (keys, culprit) = each(("aadpy", "A"), ("aadpybp", "B"))
-  screen = screen_after(keys)
-  expect screen.contains("Moves 1 ") and screen.lines()[22].contains("before {culprit} gave")
-  expect stocks_after(keys) == ["has 3", "short 1", "has 0", "has 2"]
+  expect_position(screen_after(keys), 1, [3, -1, 0, 2], "before {culprit} gave")
 
   finish = screen_after("{keys}d")
   expect finish.contains(helped) and finish.contains("Stars 0")
@@ -450,8 +437,13 @@ test "y goes back to par and costs the star, and after that p acts at once" {
 
 test "p's question doesn't tell whether par is in reach, at any width" {
   size = (each(8..=80), 24)
-  row = if size.0 < 37 { 0 } else { 22 }
-  expect screen_after("ap", size: size).lines()[row] == screen_after("bp", size: size).lines()[row]
+  (in_reach, lost) = (screen_after("ap", size: size), screen_after("bp", size: size))
+  is_map_shown = size.0 >= 37
+  if is_map_shown {
+    expect message_row(in_reach) == message_row(lost)
+  } else {
+    expect top_row(in_reach) == top_row(lost)
+  }
 }
 
 test "y answers only the question on show" {
@@ -471,7 +463,7 @@ test "a question takes the place of the message alone, and a hint comes back aft
   )
 
   before = screen_after(keys)
-  expect screen_after(keys + key) == before.replace(before.lines()[22], question)
+  expect screen_after(keys + key) == before.replace(message_row(before), question)
   expect screen_after("{keys}{key}n") == before
   expect screen_after("{keys}{key}nu") == screen_after("{keys}u")
 }
@@ -500,7 +492,7 @@ test "in a terminal that's too small, a whole question shows in place of the req
   for columns in 8..=80 {
     player.session.resize((columns, rows))
     screen = player.screen()
-    question = screen.lines()[0]
+    question = top_row(screen)
     expect question.contains(subject) and question.words().has("y")
     expect not question.contains("…") and not screen.contains("63 by 18")
   }
@@ -883,10 +875,7 @@ fn Trial.expect_agreement(self, frame: Frame) {
   (screen, present) = (frame.text(), @table.present())
   seen = reader.read_map(screen)
   expect seen.roads == model.road_names(@table.roads)
-  expect seen.stocks.size == present.sacks.size
-  for village, held in present.sacks {
-    expect seen.stocks[model.letter_of(village)] == model.in_words(held)
-  }
+  seen.expect_sacks(present.sacks)
 
   stars = @put_away.count((_, other) => other.has_star) + Int(@table.has_star)
   score = "Level {@level}   Moves {present.moves.size}   Par {@table.par}   Stars {stars}"
@@ -894,7 +883,7 @@ fn Trial.expect_agreement(self, frame: Frame) {
   expect screen.contains("Nobody is short!") == (@table.is_solved() and @question is none)
   expect screen.contains(@expected_message())
 
-  keys = keys_in(screen.lines()[23])
+  keys = listed_keys(screen)
   expect keys.has("enter") == @can_go_on() and keys.has("<") == @can_go_back()
   expect keys.has("?") == not @table.is_solved()
 
@@ -905,7 +894,7 @@ fn Trial.expect_agreement(self, frame: Frame) {
   expect hinted_village(screen) == if @question is none { hinted } else { none }
   for (color, village) in [(tui.Color.cyan, hinted), (tui.Color.yellow, last_giver)] {
     expect reader.read_lit(frame, color)
-      == (village.map(at => lit_around(@table.roads, at)) else Lit {})
+      == (village.map(at => Lit.around(@table.roads, at)) else Lit {})
   }
 }
 
@@ -1033,35 +1022,27 @@ fn facts_in(message: Str) -> List<Text> {
   )
 }
 
-// The keys that a list names, each of which has to be followed by a word for its job.
-fn keys_in(list: Str) -> List<Text> {
-  words = list.words().map(word => "{word}")
-  keys = words.filter(word => word.size == 1 or word == "enter")
-  expect keys.all(key => words[(words.find(key) else panic("it's gone")) + 1].size > 1)
-  keys
-}
-
 // The model has checked the words at 80 by 24, so that screen says what the others have to tell.
 fn Trial.expect_whole_words_at_every_width(edit self) {
-  wide = @press("").text().lines().map(line => "{line}")
-  star = star_words(wide.join("\n"))
-  score = wide[0].trim_prefix("Grain for Every Village").words().list().join(" ")
+  wide = @press("").text()
+  star = star_words(wide)
+  score = top_row(wide).trim_prefix("Grain for Every Village").words().list().join(" ")
   (narrowest, map_rows) = picture.smallest_size(@player.app.layout)
   rows = map_rows + rows_around_map
   for columns in narrowest..=80 {
     @player.session.resize((columns, rows))
     screen = @press("").text()
-    lines = screen.lines()
-    expect lines[0].words().list().join(" ").ends_with(score)
+    expect top_row(screen).words().list().join(" ").ends_with(score)
     expect star.size == 1 and star_words(screen) == star
-    expect lines[rows - 2].ends_with(".") and facts_in(lines[rows - 2]) == facts_in(wide[22])
+    expect message_row(screen).ends_with(".")
+    expect facts_in(message_row(screen)) == facts_in(message_row(wide))
 
     // It takes 50 columns to list every key.
-    keys = keys_in(lines[rows - 1])
+    keys = listed_keys(screen)
     optional: List<Text> = if @player.app.game.is_solved() { ["<"] } else { ["<", "enter"] }
     expect keys
-      == keys_in(wide[23]).filter(key => keys.has(key) or columns >= 50 or not optional.has(key))
-    expect lines[rows - 1].ends_with("q quit")
+      == listed_keys(wide).filter(key => keys.has(key) or columns >= 50 or not optional.has(key))
+    expect key_row(screen).ends_with("q quit")
   }
 }
 
