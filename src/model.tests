@@ -97,20 +97,15 @@ pub fn Table.present(self) -> Position { @positions[@positions.size - 1] }
 
 pub fn Table.is_solved(self) -> Bool { nobody_is_short(@present().sacks) }
 
-pub fn Table.is_star_open(self) -> Bool { not @has_star and not @had_help }
+fn Table.is_star_open(self) -> Bool { not @has_star and not @had_help }
 
 pub fn Table.star_in_words(self) -> Text {
   if @has_star { "Star won" } else if @had_help { "Star lost" } else { "Star to win" }
 }
 
-pub fn Table.give(edit self, giver: Size) {
-  if @is_solved() { return }
+fn Table.give(edit self, giver: Size) {
   @positions.push(@position_after(@present(), giver))
   if @is_solved() and @present().moves.size == @par and not @had_help { @has_star = true }
-}
-
-pub fn Table.ask_for_hint(edit self) {
-  if not @is_solved() { @had_help = true }
 }
 
 fn Table.position_after(self, before: Position, giver: Size) -> Position {
@@ -122,8 +117,7 @@ pub fn Table.is_par_in_reach(self, position: Position) -> Bool {
 }
 
 // Returns the village whose move lost par, if one did.
-pub fn Table.back_to_par(edit self) -> Size? {
-  @had_help = true
+fn Table.back_to_par(edit self) -> Size? {
   moves = copy @present().moves
   var passed: List<Position> = [@positions[0]]
   for at, giver in moves { passed.push(@position_after(passed[at], giver)) }
@@ -134,14 +128,96 @@ pub fn Table.back_to_par(edit self) -> Size? {
   culprit
 }
 
-pub fn Table.restart(edit self) {
-  if @present().moves.size > 0 { @positions.push(@positions[0]) }
-}
+fn Table.restart(edit self) { @positions.push(@positions[0]) }
 
-pub fn Table.undo(edit self) { @positions.truncate(max(@positions.size - 1, 1)) }
+fn Table.undo(edit self) { @positions.truncate(max(@positions.size - 1, 1)) }
 
 // Puts the map away until the next visit, when only its help and its star are remembered.
-pub fn Table.leave(edit self) { @positions.truncate(1) }
+fn Table.leave(edit self) { @positions.truncate(1) }
+
+pub type Question = quit | spend_star
+
+// What's on show from the last ? or p.
+pub type Answer = hint | lost_by(Size) | not_lost
+
+// A whole run, from its first key to its last.
+pub data Run {
+  level: Int,
+  table: Table,
+  // The other levels that the run has visited.
+  put_away: Map<Int, Table> = Map(),
+  answer: Answer? = none,
+  question: Question? = none,
+  last_key: Char? = none,
+  has_ended: Bool = false,
+}
+
+// A key is the character that the terminal sends for it. `deal` gives the map of a new level.
+pub fn Run.press(edit self, key: Char, deal: fn(Int) -> Table) {
+  // Every key takes the question off the screen, and only y answers it.
+  asked = @question.take()
+  match key.lower_ascii() {
+    'a'..='l' => @give(Int(key.lower_ascii()) - 'a')
+    '?' => @ask_for_hint()
+    'u' | '\x08' | '\x7f' => @undo()
+    'r' => @restart()
+    'p' => if @table.is_star_open() { @question = :spend_star } else { @back_to_par() }
+    'q' => @question = :quit
+    'y' if asked == Question.spend_star => @back_to_par()
+    'y' if asked == Question.quit => @has_ended = true
+    '\x03' => @has_ended = true
+    '<' if @can_go_back() => @visit(@level - 1, deal)
+    '\n' if @last_key == '\r' => {}
+    '\r' | '\n' if @can_go_on() => @visit(@level + 1, deal)
+    else => {}
+  }
+
+  @last_key = key
+}
+
+pub fn Run.can_go_on(self) -> Bool { @table.is_solved() or @put_away.has(@level + 1) }
+
+pub fn Run.can_go_back(self) -> Bool { @put_away.has(@level - 1) }
+
+pub fn Run.total_stars(self) -> Int {
+  @put_away.count((_, other) => other.has_star) + Int(@table.has_star)
+}
+
+fn Run.give(edit self, giver: Size) {
+  if giver >= @table.present().sacks.size or @table.is_solved() { return }
+  @table.give(giver)
+  @answer = none
+}
+
+fn Run.ask_for_hint(edit self) {
+  if @table.is_solved() { return }
+  @table.had_help = true
+  @answer = :hint
+}
+
+fn Run.undo(edit self) {
+  @table.undo()
+  @answer = none
+}
+
+fn Run.restart(edit self) {
+  if @table.present().moves.is_empty() { return }
+  @table.restart()
+  @answer = none
+}
+
+fn Run.back_to_par(edit self) {
+  @table.had_help = true
+  @answer = if @table.back_to_par() is some(culprit) { :lost_by(culprit) } else { :not_lost }
+}
+
+fn Run.visit(edit self, level: Int, deal: fn(Int) -> Table) {
+  @table.leave()
+  @put_away[@level] = @table
+  @table = @put_away.swap_remove(level) else deal(level)
+  @level = level
+  @answer = none
+}
 
 pub fn in_words(held: Int) -> Text {
   if held < 0 { "short {-held}" } else { "has {held}" }

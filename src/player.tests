@@ -9,6 +9,11 @@ pub const standard_size = (80, 24)
 // How long a sack takes to cross a road.
 pub const travel_time = 300ms
 
+pub const quit_question = "Quit, and end this run? Press y to quit, or any other key to cancel."
+
+pub const star_question =
+  "p costs this level's star. Press y to go ahead, or any other key to cancel."
+
 pub data Player { app: App, session: ui.Session }
 
 // With seed 1, the first three maps are these:

@@ -1,9 +1,9 @@
-import ./levels
 import ./model
-import ./player { Player, screen_after, standard_size }
+import ./player { Player, quit_question, screen_after, standard_size, star_question }
 import ./reader {
   Lit, above_keys, hinted_village, key_row, listed_keys, message_row, star_words, top_row,
 }
+import ./trial { Step, Steps, Trial, play_beside_model }
 
 fn expect_position(screen: Str, moves: Int, sacks: [Int], message: Str) {
   expect top_row(screen).contains("Moves {moves} ") and message_row(screen).contains(message)
@@ -402,8 +402,6 @@ fn has_quit_after(keys: Str) -> Bool {
 
 test "a slip from a to q doesn't end the run" { expect not has_quit_after("ad\raq") }
 
-const quit_question = "Quit, and end this run? Press y to quit, or any other key to cancel."
-
 test "q asks whether to quit, and only y or Y does" {
   asked = screen_after("ad\rcqq")
   expect asked.contains("Level 2   Moves 1   Par 3   Stars 1")
@@ -412,8 +410,6 @@ test "q asks whether to quit, and only y or Y does" {
   expect screen_after("ad\rcqqnyqde").contains("Moves 3   Par 3   Stars 2")
   expect not has_quit_after("ad\rcqqnyqde") and has_quit_after("ad\rcqqnyqdeq{each("y", "Y")}")
 }
-
-const star_question = "p costs this level's star. Press y to go ahead, or any other key to cancel."
 
 test "p asks while the star is still to be won, and acts at once when it's won" {
   expect message_row(screen_after("pp")) == star_question
@@ -695,225 +691,6 @@ test "after any keys, pressing the letters that the hints name solves the map" (
   expect reader.read_map(screen).stocks.values().all(stock => stock.starts_with("has"))
 }
 
-// Random letters would seldom solve a map, so `follow_hint` asks for a hint and presses its letter,
-// and `best_move` presses that letter without asking. `agreed_back_to_par` is p and then y.
-type Step =
-  | give(u8)
-  | undo
-  | backspace
-  | restart
-  | hint
-  | follow_hint
-  | best_move
-  | back_to_par
-  | enter
-  | go_back
-  | quit
-  | yes
-  | agreed_back_to_par
-  | idle_key
-  | wait
-
-type Steps = List<Step> where it.size <= 40
-
-// Plays the real view and the model side by side.
-type Trial {
-  seed: u64,
-  level: Int,
-  player: Player,
-  table: model.Table,
-  answer: Answer? = none,
-  // The words of the question on show.
-  question: Text? = none,
-  // The other levels that the run has visited.
-  put_away: Map<Int, model.Table> = Map(),
-}
-
-// What's on show from the last ? or p.
-type Answer = hint | lost_by(Size) | not_lost
-
-fn table_for(seed: u64, level: Int) -> model.Table {
-  puzzle = levels.deal(seed, level).puzzle
-  model.Table.new(puzzle.roads, puzzle.sacks, puzzle.par)
-}
-
-fn Trial.press(edit self, keys: Str) -> Frame {
-  if not keys.is_empty() { @question = none }
-  @player.frame_after(keys)
-}
-
-fn Trial.can_go_on(self) -> Bool { @table.is_solved() or @put_away.has(@level + 1) }
-
-fn Trial.can_go_back(self) -> Bool { @put_away.has(@level - 1) }
-
-fn Trial.visit(edit self, level: Int) {
-  @table.leave()
-  @put_away[@level] = @table
-  @table = @put_away.swap_remove(level) else table_for(@seed, level)
-  @level = level
-  @answer = none
-}
-
-fn Trial.back_to_par(edit self) {
-  @answer = if @table.back_to_par() is some(culprit) { :lost_by(culprit) } else { :not_lost }
-}
-
-// Returns the screen after the step.
-fn Trial.take_step(edit self, step: Step) -> Frame {
-  before = @table.present()
-  match step {
-    :give(choice) => {
-      giver = choice % before.sacks.size
-      if not @table.is_solved() { @answer = none }
-      @table.give(giver)
-      @press("{model.letter_of(giver).lower_ascii()}")
-    }
-    :undo | :backspace => {
-      @table.undo()
-      @answer = none
-      @press(if step is :undo { "u" } else { "\x7f" })
-    }
-    :restart => {
-      @table.restart()
-      if before.moves.size > 0 { @answer = none }
-      @press("r")
-    }
-    :hint => {
-      @table.ask_for_hint()
-      if not @table.is_solved() { @answer = :hint }
-      @press("?")
-    }
-    :follow_hint => {
-      frame = @take_step(:hint)
-      if hinted_village(frame.text()) is some(giver) { @take_step(:give(u8(giver))) } else { frame }
-    }
-    :best_move => {
-      hint = @player.app.game.hint() else return @press("")
-      @take_step(:give(u8(hint.giver)))
-    }
-    :back_to_par => {
-      frame = @press("p")
-      if @table.is_star_open() { @question = star_question } else { @back_to_par() }
-      frame
-    }
-    :yes => {
-      // Quitting would end the trial, so it has a test of its own.
-      if @question == quit_question { return @press("") }
-      if @question == star_question { @back_to_par() }
-      @press("y")
-    }
-    :agreed_back_to_par => {
-      @expect_agreement(@take_step(:back_to_par))
-      @take_step(:yes)
-    }
-    :enter => {
-      if @can_go_on() { @visit(@level + 1) }
-      @press("\r")
-    }
-    :go_back => {
-      if @can_go_back() { @visit(@level - 1) }
-      @press("<")
-    }
-    :quit => {
-      frame = @press("q")
-      @question = quit_question
-      frame
-    }
-    :idle_key => @press("n")
-    :wait => {
-      @player.session.advance(travel_time / 2)
-      @press("")
-    }
-  }
-}
-
-fn Trial.expected_message(self) -> Text {
-  if @question is some(words) { return words }
-
-  present = @table.present()
-  if @answer is some(:lost_by(culprit)) {
-    return "before {model.letter_of(culprit)} gave, which was the move that lost par."
-  }
-
-  if @answer is some(:not_lost) {
-    if not @table.is_solved() { return "Par is in reach" }
-    return if @table.has_star { "Par is made with a star" } else { "Par is made with help" }
-  }
-
-  if @answer is some(:hint) {
-    // The model doesn't choose among the best moves, and `Game.hint` is proved.
-    hint = @player.app.game.hint() else panic("there's no hint")
-    distance = hint.moves_left.with_noun("move", "moves")
-    move = "let {model.letter_of(hint.giver)} give."
-    if @table.is_par_in_reach(present) {
-      return "{move} The best finish from here takes {distance}.\n"
-    }
-
-    return "{move} The best finish takes {distance}. Par is out of reach: press p."
-  }
-
-  if @table.is_solved() {
-    over = present.moves.size - @table.par
-    if over > 0 {
-      return "was {over.with_noun("move", "moves")} over par. Press p to go back"
-    }
-
-    return if @table.has_star {
-      "You made par, and this map has its star"
-    } else {
-      "You made par with help"
-    }
-  }
-
-  giver = present.moves.last() else return "Leave nobody short."
-  sent = model.roads_from(@table.roads, giver).size.with_noun("sack", "sacks")
-  short = present.sacks.count(held => held < 0).with_noun("village is", "villages are")
-  "{model.letter_of(giver)} gave {sent}. {short} short.\n"
-}
-
-fn Trial.expect_agreement(self, frame: Frame) {
-  (screen, present) = (frame.text(), @table.present())
-  seen = reader.read_map(screen)
-  expect seen.roads == model.road_names(@table.roads)
-  seen.expect_sacks(present.sacks)
-
-  stars = @put_away.count((_, other) => other.has_star) + Int(@table.has_star)
-  score = "Level {@level}   Moves {present.moves.size}   Par {@table.par}   Stars {stars}"
-  expect screen.contains("{score}\n") and star_words(screen) == [@table.star_in_words()]
-  expect screen.contains("Nobody is short!") == (@table.is_solved() and @question is none)
-  expect screen.contains(@expected_message())
-
-  keys = listed_keys(screen)
-  expect keys.has("enter") == @can_go_on() and keys.has("<") == @can_go_back()
-  expect keys.has("?") == not @table.is_solved()
-
-  // A question covers a hint's words, but its village stays lit.
-  shows_hint = @answer is some(:hint)
-  hinted = if shows_hint { @player.app.game.hint()?.giver } else { none }
-  last_giver = if shows_hint { none } else { present.moves.last() }
-  expect hinted_village(screen) == if @question is none { hinted } else { none }
-  for (color, village) in [(tui.Color.cyan, hinted), (tui.Color.yellow, last_giver)] {
-    expect reader.read_lit(frame, color)
-      == (village.map(at => Lit.around(@table.roads, at)) else Lit {})
-  }
-}
-
-fn play_beside_model(seed: u64, level: Int, steps: [Step]) -> Trial {
-  var trial = Trial {
-    seed,
-    level,
-    player: Player.new(level, seed: seed),
-    table: table_for(seed, level),
-  }
-
-  for step in steps {
-    frame = trial.take_step(step)
-    trial.expect_agreement(frame)
-  }
-
-  trial
-}
-
 test "after every key, the screen agrees with a plain list of positions" (
   seed: u64,
   level: u8,
@@ -926,7 +703,7 @@ test "it still agrees through several maps, with restarts and undos around each 
   one_map: List<Step> = [:give(1), :restart, :give(2), :hint, :restart, :undo, :undo, :undo, :undo]
     + List.filled(4, Step.follow_hint)
     + [:give(0), :restart, :enter, :undo, :undo, :follow_hint, :enter, :undo]
-  expect play_beside_model(each(2, 3), 1, one_map + one_map + one_map).level == 4
+  expect play_beside_model(each(2, 3), 1, one_map + one_map + one_map).run.level == 4
 }
 
 // Random steps seldom keep par in reach for long on a large map.
@@ -955,34 +732,35 @@ test "it still agrees about stars, whatever comes before, during and after a par
   _ = play_beside_model(seed, 1 + level % 3, steps)
 }
 
-// Random steps seldom leave the first level. These solve two maps over par, with seed 1.
-fn steps_from_1_to_3() -> List<Step> {
-  from_1_to_3.bytes.map(key => if key == '\r' { Step.enter } else { Step.give(key - 'a') })
+// Random steps seldom leave the first level.
+fn trial_on_level_3() -> Trial {
+  var trial = Trial.new(seed: 1, level: 1)
+  trial.press(from_1_to_3)
+  trial
 }
 
 test "it still agrees while going back and forth, with attempts at par on the way" (
   visits: [(Bool, Step, Bool); 6],
 ) {
-  var steps = steps_from_1_to_3()
+  var trial = trial_on_level_3()
   for (goes_back, step, solves) in visits {
-    steps += [if goes_back { :go_back } else { :enter }, step]
-    if solves { steps += List.filled(4, Step.best_move) }
+    trial.take_steps([if goes_back { :go_back } else { :enter }, step])
+    if solves { trial.take_steps(List.filled(4, Step.best_move)) }
   }
-
-  _ = play_beside_model(1, 1, steps)
 }
 
 test "the screen says Star to win just when making par without help adds one to the total" (
   steps: Steps,
 ) {
-  var trial = play_beside_model(1, 1, steps_from_1_to_3() + steps)
-  (before, total) = (trial.press("").text(), trial.player.app.stars())
-  _ = trial.press("r")
-  while trial.player.app.game.hint() is some(hint) {
-    _ = trial.press("{model.letter_of(hint.giver)}")
-  }
+  var trial = trial_on_level_3()
+  trial.take_steps(steps)
 
-  after = trial.press("").text()
+  edit player = trial.player
+  (before, total) = (player.screen(), player.app.stars())
+  player.press("r")
+  while player.app.game.hint() is some(hint) { player.press("{model.letter_of(hint.giver)}") }
+
+  after = player.screen()
   expect after.contains("You made par")
   expect after.contains("Stars {total + Int(before.contains("Star to win"))}\n")
 }
@@ -991,7 +769,7 @@ test "the screen says Star to win just when making par without help adds one to 
 test "it still agrees on the largest map, when every village gives and the others clean up after A" {
   everyone = List.filled_by(12, village => Step.give(u8(village)))
   steps = everyone + List.filled(3, Step.give(0)) + List.filled(45, Step.follow_hint)
-  expect play_beside_model(1, 10, steps).table.is_solved()
+  expect play_beside_model(1, 10, steps).run.table.is_solved()
 }
 
 // The things that a message can say, each with all of its wordings.
@@ -1023,15 +801,15 @@ fn facts_in(message: Str) -> List<Text> {
 }
 
 // The model has checked the words at 80 by 24, so that screen says what the others have to tell.
-fn Trial.expect_whole_words_at_every_width(edit self) {
-  wide = @press("").text()
+fn expect_whole_words_at_every_width(edit player: Player) {
+  wide = player.frame().text()
   star = star_words(wide)
   score = top_row(wide).trim_prefix("Grain for Every Village").words().list().join(" ")
-  (narrowest, map_rows) = picture.smallest_size(@player.app.layout)
+  (narrowest, map_rows) = picture.smallest_size(player.app.layout)
   rows = map_rows + rows_around_map
   for columns in narrowest..=80 {
-    @player.session.resize((columns, rows))
-    screen = @press("").text()
+    player.session.resize((columns, rows))
+    screen = player.frame().text()
     expect top_row(screen).words().list().join(" ").ends_with(score)
     expect star.size == 1 and star_words(screen) == star
     expect message_row(screen).ends_with(".")
@@ -1039,7 +817,7 @@ fn Trial.expect_whole_words_at_every_width(edit self) {
 
     // It takes 50 columns to list every key.
     keys = listed_keys(screen)
-    optional: List<Text> = if @player.app.game.is_solved() { ["<"] } else { ["<", "enter"] }
+    optional: List<Text> = if player.app.game.is_solved() { ["<"] } else { ["<", "enter"] }
     expect keys
       == listed_keys(wide).filter(key => keys.has(key) or columns >= 50 or not optional.has(key))
     expect key_row(screen).ends_with("q quit")
@@ -1052,22 +830,22 @@ test "wherever the map fits, the score, the star, the message and the keys are w
   steps: Steps,
 ) {
   var trial = play_beside_model(seed, 1 + level % 11, steps)
-  trial.expect_whole_words_at_every_width()
+  expect_whole_words_at_every_width(edit trial.player)
 }
 
 // Random steps seldom win, and never run up a long number. When all four give, nothing changes.
 test "each kind of message is whole on the narrowest map, even with a number in the thousands" {
   wasted = "bcad".repeat(250)
   mess = "a".repeat(1000)
-  var trial = play_beside_model(1, 1, [])
+  var player = Player.new()
   unsolved: List<Text> = ["", "b", "?", "b?", "p", "py", "bpy", "q", "{mess}?"]
   solved: List<Text> = ["ad", "?ad", "adp", "?adp", "aad", "{wasted}ad"]
-  _ = trial.press(each(unsolved + solved))
-  trial.expect_whole_words_at_every_width()
+  player.press(each(unsolved + solved))
+  expect_whole_words_at_every_width(edit player)
 }
 
 test "the words are whole on a level that's been gone back to, with each mix of keys" {
-  var trial = play_beside_model(1, 1, steps_from_1_to_3())
-  _ = trial.press(each("", "<", "<?", "<cde", "<<", "<<ad"))
-  trial.expect_whole_words_at_every_width()
+  var player = Player.new()
+  player.press(from_1_to_3 + each("", "<", "<?", "<cde", "<<", "<<ad"))
+  expect_whole_words_at_every_width(edit player)
 }
