@@ -9,6 +9,10 @@ pub const standard_size = (80, 24)
 // How long a sack takes to cross a road.
 pub const travel_time = 300ms
 
+// This suspends the program. Only a real terminal can resume it, so a Player takes no keys after
+// it.
+pub const ctrl_z = "\x1a"
+
 pub const quit_question = "Quit, and end this run? Press y to quit, or any other key to cancel."
 
 pub const star_question =

@@ -4,11 +4,12 @@ import ./app { App }
 import ./game { Hint }
 import ./levels
 import ./model { Run, Table, letter_of }
-import ./player { Player, quit_question, star_question, travel_time }
+import ./player { Player, ctrl_z, quit_question, star_question, travel_time }
 import ./reader { Lit }
 
-// Random letters would seldom solve a map, so `follow_hint` asks for a hint and presses its letter,
-// and `best_move` presses that letter without asking. `agreed_back_to_par` is p and then y.
+// What a test draws in place of keys, since random bytes would seldom be the few that matter.
+// `follow_hint` asks for a hint and presses its letter, and `best_move` presses that letter without
+// asking.
 pub type Step =
   | give(u8)
   | undo
@@ -19,19 +20,41 @@ pub type Step =
   | best_move
   | back_to_par
   | enter
+  | line_feed
+  | enter_and_line_feed
   | go_back
   | quit
   | yes
   | agreed_back_to_par
   | idle_key
+  | any_byte(u8)
   | wait
 
 pub type Steps = List<Step> where it.size <= 40
 
+// Some tests need a few kinds of step to meet often, so they draw numbers that choose among those.
+// Narrowing Step with a `where` won't do, since its lists then never have a y straight after a q.
+pub type Choices = List<(u8, u8)> where it.size <= 40
+
+// Each of these is a single key.
+pub fn step_near_questions(kind: u8, byte: u8) -> Step {
+  steps: List<Step> = [:quit, :back_to_par, :yes, :enter, :give(byte), :any_byte(byte)]
+  steps[kind % steps.size]
+}
+
+pub fn step_near_enter(kind: u8, byte: u8) -> Step {
+  other = step_near_questions(kind, byte)
+  steps: List<Step> = [:enter, :line_feed, :enter_and_line_feed, :go_back, other]
+  steps[kind % steps.size]
+}
+
 // The keys that take this step from where the app is.
 pub fn Step.keys(self, app: App) -> Text {
   match self {
-    :give(choice) => "{letter_of(choice % app.game.sacks.size).lower_ascii()}"
+    :give(choice) => {
+      (capital, has_shift) = (letter_of(choice % app.game.sacks.size), choice >= 128)
+      "{if has_shift { capital } else { capital.lower_ascii() }}"
+    }
     :undo => "u"
     :backspace => "\x7f"
     :restart => "r"
@@ -40,11 +63,14 @@ pub fn Step.keys(self, app: App) -> Text {
     :best_move => best_key(app)
     :back_to_par => "p"
     :enter => "\r"
+    :line_feed => "\n"
+    :enter_and_line_feed => "\r\n"
     :go_back => "<"
     :quit => "q"
     :yes => "y"
     :agreed_back_to_par => "py"
     :idle_key => "n"
+    :any_byte(code) => "{Char(code)}"
     :wait => ""
   }
 }
@@ -80,12 +106,12 @@ pub fn Trial.take_steps(edit self, steps: [Step]) {
   }
 }
 
-// A key that would end the run is skipped, so that the trial can go on. Quitting has its own tests.
+// A key that would end or suspend the run is skipped, so that the trial can go on.
 pub fn Trial.press(edit self, keys: Str) {
   for key in keys.chars {
     var after = copy @run
     after.press(key, level => table_for(@seed, level))
-    if after.has_ended { continue }
+    if after.has_ended or "{key}" == ctrl_z { continue }
     @run = after
     @expect_agreement(@player.frame_after("{key}"))
   }

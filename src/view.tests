@@ -1,9 +1,11 @@
 import ./model
-import ./player { Player, quit_question, screen_after, standard_size, star_question }
+import ./player { Player, ctrl_z, quit_question, screen_after, standard_size, star_question }
 import ./reader {
   Lit, above_keys, hinted_village, key_row, listed_keys, message_row, star_words, top_row,
 }
-import ./trial { Step, Steps, Trial, play_beside_model }
+import ./trial {
+  Choices, Step, Steps, Trial, play_beside_model, step_near_enter, step_near_questions,
+}
 
 fn expect_position(screen: Str, moves: Int, sacks: [Int], message: Str) {
   expect top_row(screen).contains("Moves {moves} ") and message_row(screen).contains(message)
@@ -494,48 +496,34 @@ test "in a terminal that's too small, a whole question shows in place of the req
   }
 }
 
-// Any key at all. Random bytes would seldom be the few that matter most, so those have cases.
-type Press = q | p | y | enter | village(u8) | byte(u8)
-
-type Presses = List<Press> where it.size <= 40
-
-fn Press.key(self) -> Text {
-  match self {
-    :q => "q"
-    :p => "p"
-    :y => "y"
-    :enter => "\r"
-    :village(choice) => "{model.letter_of(choice % 4)}"
-    :byte(code) => "{Char(code)}"
-  }
-}
-
 test "a run ends just at Ctrl-C, or at a y that comes straight after q" (
   columns: u8,
   rows: u8,
-  presses: Presses,
+  choices: Choices,
 ) {
   var player = Player.new(size: (Int(columns), Int(rows))), previous = ""
-  for press in presses {
-    player.press(press.key())
-    key = press.key().lower_ascii()
+  for (kind, byte) in choices {
+    typed = step_near_questions(kind, byte).keys(player.app)
+    player.press(typed)
+    key = typed.lower_ascii()
     expect player.session.has_quit() == (key == "\x03" or (previous == "q" and key == "y"))
-    if player.session.has_quit() { return }
+    if player.session.has_quit() or key == ctrl_z { return }
     previous = key
   }
 }
 
-test "no keys cost a star but ?, or a y that comes straight after p" (presses: Presses) {
+test "no keys cost a star but ?, or a y that comes straight after p" (choices: Choices) {
   var player = Player.new(), previous = ""
-  for press in presses {
+  for (kind, byte) in choices {
     (level, star) = (player.app.level, player.app.star())
-    player.press(press.key())
-    key = press.key().lower_ascii()
+    typed = step_near_questions(kind, byte).keys(player.app)
+    player.press(typed)
+    key = typed.lower_ascii()
     if player.app.level == level and star is not :forfeited and player.app.star() is :forfeited {
       expect key == "?" or (previous == "p" and key == "y")
     }
 
-    if player.session.has_quit() { return }
+    if player.session.has_quit() or key == ctrl_z { return }
     previous = key
   }
 }
@@ -547,33 +535,17 @@ fn run_with_levels_ahead() -> Player {
   player
 }
 
-type Stroke = carriage_return | line_feed | both | go_back | other(Press)
-
-fn Stroke.keys(self) -> List<Text> {
-  match self {
-    :carriage_return => ["\r"]
-    :line_feed => ["\n"]
-    :both => ["\r", "\n"]
-    :go_back => ["<"]
-    :other(press) => [press.key()]
-  }
-}
-
 // The plain run is on a terminal that only ever sends Enter as a carriage return.
-test "each Enter counts once, however it's sent and however slowly" (strokes: [Stroke; 12]) {
-  keys = strokes.flat_map(stroke => stroke.keys())
-  var player = run_with_levels_ahead()
-  var plain = run_with_levels_ahead()
-  for at, key in keys {
-    player.session.send_keys(key)
-    if key != "\n" {
-      plain.session.send_keys(key)
-    } else if at == 0 or keys[at - 1] != "\r" {
-      plain.session.send_keys("\r")
+test "each Enter counts once, however it's sent and however slowly" (choices: [(u8, u8); 12]) {
+  var player = run_with_levels_ahead(), plain = run_with_levels_ahead(), previous = ' '
+  for (kind, byte) in choices {
+    keys = step_near_enter(kind, byte).keys(player.app)
+    for key in keys.chars {
+      plain_keys = if key != '\n' { "{key}" } else if previous != '\r' { "\r" } else { "" }
+      expect player.screen_after("{key}") == plain.screen_after(plain_keys)
+      player.session.advance(1h)
+      previous = key
     }
-
-    expect player.screen() == plain.screen()
-    player.session.advance(1h)
   }
 }
 
@@ -673,16 +645,12 @@ test "the whole map is shown or else a larger terminal is asked for, and never b
 test "after any keys, pressing the letters that the hints name solves the map" (
   seed: u64,
   level: u8,
-  choices: List<u8>,
+  steps: Steps,
 ) {
-  var player = Player.new(level: 1 + level % 10, seed: seed)
-  var screen = player.screen()
-  for choice in choices.first_items(20) {
-    events = player.session.active_events().filter(event => event is not :key(:char('q' | 'Q'), _))
-    player.session.send_event(events[choice % events.size])
-    screen = player.screen()
-  }
+  var player = play_beside_model(seed, 1 + level % 10, steps.first_items(20)).player
 
+  // A question could be covering the verdict, and n drops it.
+  var screen = player.screen_after("n")
   while not screen.contains("Nobody is short") {
     advice = player.screen_after("?").cut_text("Hint: let ").1 else panic("there's no hint")
     screen = player.screen_after(advice[..1])
