@@ -9,21 +9,11 @@ pub const standard_size = (80, 24)
 // How long a sack takes to cross a road.
 pub const travel_time = 300ms
 
-// This suspends the program. Only a real terminal can resume it, so a Player takes no keys after
-// it.
+// This suspends the program. Only a terminal can resume it, so a Player takes no keys after it.
 pub const ctrl_z = "\x1a"
-
-pub const quit_question = "Quit, and end this run? Press y to quit, or any other key to cancel."
-
-pub const star_question =
-  "p costs this level's star. Press y to go ahead, or any other key to cancel."
 
 pub data Player { app: App, session: ui.Session }
 
-// With seed 1, the first three maps are these:
-// - Level 1 is the chain A, C, B, D. A to D hold 4, -1, -1 and 2, and a, d makes par.
-// - On level 2, A to E hold -2, -1, 3, 2 and 2, and c, d and e make par in any order.
-// - On level 3, a, b, f, f makes par.
 pub fn Player.new(level: Int = 1, size: (Int, Int) = standard_size, seed: u64 = 1) -> Player {
   Player { app: App.new(seed, level), session: ui.Session.new(size) }
 }
@@ -50,7 +40,7 @@ pub fn Player.screen_after(edit self, keys: Str) -> Text {
 
 pub fn Player.screen(edit self) -> Text { @screen_after("") }
 
-// The same, for a new run with seed 1 that starts at this level.
+// Returns the screen after these keys, in a new run with seed 1 that starts at this level.
 pub fn screen_after(keys: Str, level: Int = 1, size: (Int, Int) = standard_size) -> Text {
   var player = Player.new(level, size)
   player.screen_after(keys)

@@ -1,10 +1,11 @@
 // Plays the real view beside the model, and compares them after every key.
 import extra/tui { Color, Frame }
 import ./app { App }
+import ./examples { from_1_to_3, quit_question, star_question }
 import ./game { Hint }
 import ./levels
 import ./model { Run, Table, letter_of }
-import ./player { Player, ctrl_z, quit_question, star_question, travel_time }
+import ./player { Player, ctrl_z, travel_time }
 import ./reader { Lit }
 
 // What a test draws in place of keys, since random bytes would seldom be the few that matter.
@@ -95,6 +96,13 @@ fn table_for(seed: u64, level: Int) -> Table {
 pub fn play_beside_model(seed: u64, level: Int, steps: [Step]) -> Trial {
   var trial = Trial.new(seed, level)
   trial.take_steps(steps)
+  trial
+}
+
+// Random steps seldom leave the first level, so some trials start from here.
+pub fn trial_on_level_3() -> Trial {
+  var trial = Trial.new(seed: 1, level: 1)
+  trial.press(from_1_to_3)
   trial
 }
 

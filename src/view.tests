@@ -1,41 +1,19 @@
+import ./examples {
+  expect_position, expect_stars, from_1_to_3, from_2_to_3, helped, odd_keys, par_on_level_3,
+  quit_question, star_question, starred, with_one_star, with_way_back,
+}
 import ./model
-import ./player { Player, ctrl_z, quit_question, screen_after, standard_size, star_question }
-import ./reader {
-  Lit, above_keys, hinted_village, key_row, listed_keys, message_row, star_words, top_row,
-}
+import ./player { Player, ctrl_z, screen_after, standard_size }
+import ./reader { above_keys, key_row, listed_keys, message_row, star_words, top_row }
 import ./trial {
-  Choices, Step, Steps, Trial, play_beside_model, step_near_enter, step_near_questions,
+  Choices, Step, Steps, play_beside_model, step_near_enter, step_near_questions, trial_on_level_3,
 }
-
-fn expect_position(screen: Str, moves: Int, sacks: [Int], message: Str) {
-  expect top_row(screen).contains("Moves {moves} ") and message_row(screen).contains(message)
-  reader.read_map(screen).expect_sacks(sacks)
-}
-
-fn expect_stars(screen: Str, total: Int, message: Str) {
-  expect top_row(screen).ends_with("Stars {total}") and message_row(screen).contains(message)
-}
-
-fn with_one_star(screen: Str) -> Text { screen.replace("Stars 0", "Stars 1") }
-
-fn with_star_won(screen: Str) -> Text {
-  with_one_star(screen).replace("Star to win", "   Star won")
-}
-
-fn with_star_lost(screen: Str) -> Text { screen.replace("Star to win", "  Star lost") }
-
-fn with_way_back(screen: Str) -> Text { screen.replace("u undo", "< previous level  u undo") }
 
 test "the first screen shows the map, the goal and the keys" {
   screen = screen_after("")
   expect reader.read_map(screen).roads == ["AC", "BC", "BD"]
   reader.read_map(screen).expect_sacks([4, -1, -1, 2])
   expect screen.contains(each("Leave nobody short.", "all its roads.", "hint", "undo", "quit"))
-}
-
-test "a village's key makes it give, with or without Shift" {
-  reader.read_map(screen_after(each("b", "B"))).expect_sacks([4, -3, 0, 3])
-  expect screen_after("b").contains("B gave 2 sacks. 1 village is short.")
 }
 
 test "a sack travels away from the giver down each road, and then the screen rests" {
@@ -60,61 +38,8 @@ test "no sack travels after an undo, a restart, going back to par or a change of
   expect reader.read_map(frame.text()).sacks_near.is_empty()
 }
 
-test "a letter that's on no village does nothing" { expect screen_after("ez") == screen_after("") }
-
-test "the puzzle is solved when nobody is short, and is judged against par" {
-  expect not screen_after("a").contains("Nobody is short")
-  expect screen_after("ad").contains("Nobody is short! You made par")
-  expect screen_after("aad").contains("Nobody is short! That was 1 move over par.")
-}
-
-test "moves are counted against par, and u or Backspace takes one back" {
-  expect screen_after("ab").contains("Moves 2   Par 2")
-  expect screen_after(each("abu", "abU", "ab\x7f")) == screen_after("a")
-  expect screen_after("adu") == with_star_won(screen_after("a"))
-  expect screen_after("auuu") == screen_after("")
-}
-
 test "Backspace works on a terminal that sends it as Ctrl-H" {
   expect screen_after("ab\x08") == screen_after("a")
-}
-
-test "r starts the same map again" {
-  expect screen_after(each("r", "abr", "aadr")) == screen_after("")
-  expect screen_after("a?r") == with_star_lost(screen_after(""))
-}
-
-test "undo takes back a restart, and then the moves before it" {
-  expect screen_after(each("abru", "abrru", "abrcuu", "abrcruuu")) == screen_after("ab")
-  expect screen_after("abruu") == screen_after("a")
-}
-
-test "undo stops at the start of a new map" {
-  expect screen_after("brad\ruu") == with_way_back(with_one_star(screen_after("", level: 2)))
-}
-
-test "a solved map ignores the villages' keys" { expect screen_after("adc") == screen_after("ad") }
-
-test "a hint shows until the position changes" {
-  expect screen_after("?").contains("Hint: let A give. The best finish from here takes 2 moves.")
-  expect not screen_after("?a").contains("Hint:") and not screen_after("a?u").contains("Hint:")
-}
-
-test "a hint lights up the village that it names, and after a move the giver is lit instead" {
-  var player = Player.new(level: each(1..=10))
-  roads = player.app.game.puzzle.roads
-  for _ in 0..player.app.game.puzzle.par {
-    hinted = player.frame_after("?")
-    village = hinted_village(hinted.text()) else panic("there's no hint")
-    expect reader.read_lit(hinted, :cyan) == Lit.around(roads, village)
-    expect reader.read_lit(hinted, :yellow) == Lit {}
-    expect reader.read_map(hinted.text()).roads == model.road_names(roads)
-
-    moved = player.frame_after("{model.letter_of(village)}")
-    expect reader.read_lit(moved, :yellow) == Lit.around(roads, village)
-    expect reader.read_lit(moved, :cyan) == Lit {}
-    expect reader.read_map(moved.text()).roads == model.road_names(roads)
-  }
 }
 
 test "the list has every key that works, whether or not par is in reach" {
@@ -123,69 +48,6 @@ test "the list has every key that works, whether or not par is in reach" {
   expect key_row(screen_after(each("ad", "aad")))
     == "enter next  u undo  r restart  p back to par  q quit"
 }
-
-test "p goes back to before the move that lost par, and one undo takes all of that back" {
-  p = each("py", "PY")
-  expect_position(
-    screen_after("cab{p}", level: 2),
-    1,
-    [-1, -1, 1, 3, 2],
-    "A gave, which was the move that lost par.",
-  )
-  expect_position(screen_after("cab{p}u", level: 2), 3, [-3, -2, 2, 4, 3], "B gave 1 sack.")
-  expect_position(screen_after("cab{p}uu", level: 2), 2, [-3, -1, 2, 4, 2], "A gave 2 sacks.")
-}
-
-test "a hint offers p just when par is out of reach" {
-  expect message_row(screen_after("c?", level: 2))
-    == "Hint: let D give. The best finish from here takes 2 moves."
-  expect message_row(screen_after("c?c?", level: 2))
-    == "Hint: let D give. The best finish takes 2 moves. Par is out of reach: press p."
-}
-
-test "p works on a map that's solved over par, and the verdict offers it" {
-  expect screen_after("ccde", level: 2).contains("1 move over par. Press p to go back")
-  expect_position(
-    screen_after("ccdepy", level: 2),
-    1,
-    [-1, -1, 1, 3, 2],
-    "C gave, which was the move that lost par.",
-  )
-}
-
-test "if par is in reach or made, p says so, and adds nothing to undo" {
-  expect_position(screen_after("cpy", level: 2), 1, [-1, -1, 1, 3, 2], "Par is in reach")
-  expect_position(screen_after("cdep", level: 2), 3, [0, 0, 2, 1, 1], "Par is made")
-  expect screen_after("cpyu", level: 2) == with_star_lost(screen_after("", level: 2))
-  expect screen_after("cdepu", level: 2) == with_star_won(screen_after("cd", level: 2))
-}
-
-test "p clears a hint" {
-  keys = each("c", "cab")
-  expect screen_after("{keys}?p", level: 2) == screen_after("{keys}py", level: 2)
-}
-
-test "undo retraces moves, restarts and returns to par in the order that they came" {
-  keys = "cabpydapbprep"
-  passed = ["", "c", "ca", "cab", "c", "cd", "cda", "cd", "cdb", "cd", "", "e"]
-  undos = each(1..passed.size)
-  expect screen_after(keys + "u".repeat(undos), level: 2)
-    == with_star_lost(screen_after(passed[passed.size - 1 - undos], level: 2))
-}
-
-test "p goes back through 10,000 moves, and one undo restores them" {
-  var player = Player.new(level: 2)
-  for _ in 0..10_000 { player.app.give(0, 0s) }
-  screen = player.screen_after("py")
-  expect screen.contains("Moves 0 ") and screen.contains("A gave, which was the move that lost par")
-  expect player.app.game.sacks == [-2, -1, 3, 2, 2]
-
-  expect player.screen_after("u").contains("Moves 10000 ")
-}
-
-const starred = "You made par, and this map has its star."
-const helped = "You made par with help"
-const par_on_level_3 = "abff"
 
 test "the heading counts stars from 0, whatever the first level" {
   expect screen_after("", each(10, 1_000_000)).contains("Moves 0   Par 12   Stars 0\n")
@@ -242,10 +104,6 @@ test "Enter deals the next map, but only once this one is solved" {
 test "the keypad's Enter works under tmux, which sends it as a line feed" {
   expect screen_after("ad\n") == with_way_back(with_one_star(screen_after("", level: 2)))
 }
-
-// Runs that start at level 2, and at level 1, and reach level 3 with no star.
-const from_2_to_3 = "ccde\r"
-const from_1_to_3 = "aad\rccde\r"
 
 fn expect_as_dealt(screen: Str, level: Int) {
   expect above_keys(screen) == above_keys(screen_after("", level))
@@ -466,9 +324,6 @@ test "a question takes the place of the message alone, and a hint comes back aft
   expect screen_after("{keys}{key}nu") == screen_after("{keys}u")
 }
 
-// Escape, Up, F5, the middle of the keypad, Alt-Y, a letter that isn't ASCII, and a pasted y.
-const odd_keys = ["\x1b", "\x1b[A", "\x1b[15~", "\x1b[E", "\x1by", "ÿ", "\x1b[200~y\x1b[201~"]
-
 test "a key that has no job drops a question too" {
   keys = "a{each("q", "p")}{each(odd_keys)}"
   expect screen_after(keys) == screen_after("a") and not has_quit_after(keys)
@@ -642,50 +497,6 @@ test "the whole map is shown or else a larger terminal is asked for, and never b
     == if screen.contains("Enlarge") { (0, 0) } else { (4, 3) }
 }
 
-test "after any keys, pressing the letters that the hints name solves the map" (
-  seed: u64,
-  level: u8,
-  steps: Steps,
-) {
-  var player = play_beside_model(seed, 1 + level % 10, steps.first_items(20)).player
-
-  // A question could be covering the verdict, and n drops it.
-  var screen = player.screen_after("n")
-  while not screen.contains("Nobody is short") {
-    advice = player.screen_after("?").cut_text("Hint: let ").1 else panic("there's no hint")
-    screen = player.screen_after(advice[..1])
-  }
-
-  expect reader.read_map(screen).stocks.values().all(stock => stock.starts_with("has"))
-}
-
-test "after every key, the screen agrees with a plain list of positions" (
-  seed: u64,
-  level: u8,
-  steps: Steps,
-) {
-  _ = play_beside_model(seed, 1 + level % 11, steps)
-}
-
-test "it still agrees through several maps, with restarts and undos around each win" {
-  one_map: List<Step> = [:give(1), :restart, :give(2), :hint, :restart, :undo, :undo, :undo, :undo]
-    + List.filled(4, Step.follow_hint)
-    + [:give(0), :restart, :enter, :undo, :undo, :follow_hint, :enter, :undo]
-  expect play_beside_model(each(2, 3), 1, one_map + one_map + one_map).run.level == 4
-}
-
-// Random steps seldom keep par in reach for long on a large map.
-test "it still agrees when a slip comes at any point on the way to par" (
-  seed: u64,
-  level: u8,
-  good_moves: u8,
-  slips: [u8; 2],
-) {
-  steps = List.filled(good_moves % 12, Step.follow_hint)
-    + [:give(slips[0]), :give(slips[1]), :hint, :back_to_par, :back_to_par, :undo, :undo]
-  _ = play_beside_model(seed, 1 + level % 11, steps)
-}
-
 // Random steps seldom make par, so these come between attempts that do.
 test "it still agrees about stars, whatever comes before, during and after a par" (
   seed: u64,
@@ -698,13 +509,6 @@ test "it still agrees about stars, whatever comes before, during and after a par
   }
 
   _ = play_beside_model(seed, 1 + level % 3, steps)
-}
-
-// Random steps seldom leave the first level.
-fn trial_on_level_3() -> Trial {
-  var trial = Trial.new(seed: 1, level: 1)
-  trial.press(from_1_to_3)
-  trial
 }
 
 test "it still agrees while going back and forth, with attempts at par on the way" (
@@ -731,13 +535,6 @@ test "the screen says Star to win just when making par without help adds one to 
   after = player.screen()
   expect after.contains("You made par")
   expect after.contains("Stars {total + Int(before.contains("Star to win"))}\n")
-}
-
-// Canceling A's moves takes a hint for each of the others.
-test "it still agrees on the largest map, when every village gives and the others clean up after A" {
-  everyone = List.filled_by(12, village => Step.give(u8(village)))
-  steps = everyone + List.filled(3, Step.give(0)) + List.filled(45, Step.follow_hint)
-  expect play_beside_model(1, 10, steps).run.table.is_solved()
 }
 
 // The things that a message can say, each with all of its wordings.
