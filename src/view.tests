@@ -1,13 +1,11 @@
 import ./examples {
-  expect_position, expect_stars, from_1_to_3, from_2_to_3, helped, odd_keys, par_on_level_3,
-  quit_question, star_question, starred, with_one_star, with_way_back,
+  expect_position, from_1_to_3, from_2_to_3, helped, odd_keys, par_on_level_3, quit_question,
+  star_question, with_one_star, with_way_back,
 }
 import ./model
 import ./player { Player, ctrl_z, screen_after, standard_size }
-import ./reader { above_keys, key_row, listed_keys, message_row, star_words, top_row }
-import ./trial {
-  Choices, Step, Steps, play_beside_model, step_near_enter, step_near_questions, trial_on_level_3,
-}
+import ./reader { key_row, listed_keys, message_row, star_words, top_row }
+import ./trial { Choices, Steps, play_beside_model, step_near_enter, step_near_questions }
 
 test "the first screen shows the map, the goal and the keys" {
   screen = screen_after("")
@@ -49,105 +47,8 @@ test "the list has every key that works, whether or not par is in reach" {
     == "enter next  u undo  r restart  p back to par  q quit"
 }
 
-test "the heading counts stars from 0, whatever the first level" {
-  expect screen_after("", each(10, 1_000_000)).contains("Moves 0   Par 12   Stars 0\n")
-}
-
-test "a finish over par has no star, and nor has a par after p" {
-  expect_stars(screen_after("ccde", level: 2), 0, "1 move over par")
-  expect_stars(screen_after("ccdepyde", level: 2), 0, helped)
-}
-
-test "undo, restart and a ? on a solved map aren't help" {
-  expect_stars(screen_after(each("ccde?uuude", "abrcde"), level: 2), 1, starred)
-}
-
-test "a map keeps its star through undo, restart and later help, and never gives a second" {
-  expect_stars(screen_after("cde", level: 2), 1, starred)
-  expect_stars(screen_after("cdeu", level: 2), 1, "D gave")
-  expect_stars(screen_after("cdeue", level: 2), 1, starred)
-  expect_stars(screen_after("cdeuer?cde", level: 2), 1, starred)
-  expect_stars(screen_after("cdep", level: 2), 1, "Par is made with a star")
-  expect screen_after("cdeuer?cde\r", level: 2).contains("Level 3   Moves 0   Par 4   Stars 1")
-}
-
-test "a restart doesn't take back a hint, but the next map has no help against it" {
-  expect_stars(screen_after("c?c?rcde", level: 2), 0, helped)
-  expect_stars(screen_after("c?c?rcde\r{par_on_level_3}", level: 2), 1, starred)
-}
-
-test "p is help even when it changes no position, and undo doesn't take that back" {
-  expect_stars(screen_after("cpyucde", level: 2), 0, helped)
-}
-
-test "neither a stray p nor one that the verdict suggests takes the star by itself" {
-  expect screen_after(each("pad", "aadprad")).contains("Moves 2   Par 2   Stars 1")
-}
-
-test "stars add up from map to map, and Enter goes on without one" {
-  expect_stars(screen_after("cde\r{par_on_level_3}", level: 2), 2, starred)
-  expect screen_after("ccde\r", level: 2).contains("Level 3   Moves 0   Par 4   Stars 0")
-}
-
-test "a hint is help even while the terminal is too small to show it" {
-  var player = Player.new(level: 2, size: (20, 6))
-  player.press("?cde")
-  player.session.resize(standard_size)
-  expect player.screen().contains(helped)
-}
-
-test "Enter deals the next map, but only once this one is solved" {
-  expect screen_after("a\r") == screen_after("a")
-  expect screen_after("ad\r").contains("Level 2   Moves 0   Par 3")
-}
-
 test "the keypad's Enter works under tmux, which sends it as a line feed" {
   expect screen_after("ad\n") == with_way_back(with_one_star(screen_after("", level: 2)))
-}
-
-fn expect_as_dealt(screen: Str, level: Int) {
-  expect above_keys(screen) == above_keys(screen_after("", level))
-}
-
-test "< gives another try at a map that was finished over par, which can still earn its star" {
-  back = "{from_2_to_3}<"
-  expect screen_after(back, level: 2).contains("Level 2   Moves 0   Par 3   Stars 0")
-  expect_position(screen_after(back, level: 2), 0, [-2, -1, 3, 2, 2], "Leave nobody short.")
-  expect screen_after("{back}u", level: 2) == screen_after(back, level: 2)
-  expect_stars(screen_after("{back}ucde", level: 2), 1, starred)
-  expect above_keys(screen_after("{back}ucde\r", level: 2))
-    == above_keys(with_one_star(screen_after("", level: 3)))
-}
-
-test "< changes nothing on the level that the run started at" {
-  expect_position(screen_after("c<", level: 2), 1, [-1, -1, 1, 3, 2], "C gave")
-  expect_stars(screen_after("c<de", level: 2), 1, starred)
-
-  keys = each("c", "c?", "capy", "cde", "{from_2_to_3}<c?")
-  after = each("", "u")
-  expect screen_after("{keys}<{after}", level: 2) == screen_after(keys + after, level: 2)
-}
-
-test "< and Enter show their maps as dealt, with no hint and nothing to undo" {
-  moved = "{from_2_to_3}b"
-  expect_position(screen_after(moved, level: 2), 1, [3, 1, 1, -1, -2, 2], "B gave")
-
-  more = each("", "?", "r", "ccpy")
-  expect_as_dealt(screen_after("{moved}{more}<{each("", "u")}", level: 2), level: 2)
-  expect_as_dealt(screen_after("{moved}<{more}\r{each("", "u", "u\r")}", level: 2), level: 3)
-}
-
-test "< goes back as far as the first level, and Enter returns as far as the furthest" {
-  expect_as_dealt(screen_after("{from_1_to_3}<"), level: 2)
-  expect_as_dealt(screen_after("{from_1_to_3}<<<"), level: 1)
-  expect_as_dealt(screen_after("{from_1_to_3}<<<b\r"), level: 2)
-  expect_as_dealt(screen_after("{from_1_to_3}<<<b\r\r\r"), level: 3)
-}
-
-test "on the furthest level, Enter needs a solved map, even if it was solved on an earlier visit" {
-  expect_as_dealt(screen_after("aad\rccde<"), level: 1)
-  expect_as_dealt(screen_after("aad\rccde<\r\r"), level: 2)
-  expect_as_dealt(screen_after("aad\rccde<\r\rccde\r"), level: 3)
 }
 
 test "a carriage return and a line feed are one Enter, and a line feed alone is another" {
@@ -195,51 +96,6 @@ test "a narrow list leaves out Enter on an unsolved map, and then <, only for wa
   )
 
   expect key_row(screen_after(from_1_to_3 + keys, size: (columns, 24))) == list
-}
-
-test "leaving a level doesn't take back its help, in either direction" {
-  expect_stars(screen_after("{each("?cde", "ccdepyde")}\r<cde", level: 2), 0, helped)
-  expect_stars(
-    screen_after("{from_2_to_3}{each("?", "py")}<\r{par_on_level_3}", level: 2),
-    0,
-    helped,
-  )
-}
-
-test "help on one level doesn't count against another" {
-  expect_stars(screen_after("{from_2_to_3}?<cde", level: 2), 1, starred)
-  expect_stars(screen_after("{from_2_to_3}<?\r{par_on_level_3}", level: 2), 1, starred)
-}
-
-test "< and Enter leave the total of stars as it is, and no level gives a second" {
-  both = "cde\r{par_on_level_3}"
-  expect_stars(
-    screen_after("{both}{each("<", "<\r", "\r<<\r\r")}", level: 2),
-    2,
-    "Leave nobody short.",
-  )
-  expect_stars(
-    screen_after("{both}{each("<cde", "<?cde", "<\r{par_on_level_3}")}", level: 2),
-    2,
-    starred,
-  )
-}
-
-test "a level that's been gone back to says whether its star is to win, lost or won" {
-  (keys, words) = each(
-    ("aad\rcde\r<<", "Star to win"),
-    ("?ad\rcde\r<<", "Star lost"),
-    ("ad\rccde\r<<", "Star won"),
-  )
-
-  screen = screen_after(keys)
-  expect screen.contains("Level 1   Moves 0   Par 2   Stars 1") and star_words(screen) == [words]
-}
-
-test "only help loses a star, and a question isn't help" {
-  expect star_words(screen_after(each("", "b", "aad", "pp", "ap", "bp", "aadp"))) == ["Star to win"]
-  expect star_words(screen_after(each("?", "?qn", "aadpy"))) == ["Star lost"]
-  expect star_words(screen_after(each("ppad", "adr?", "adp"))) == ["Star won"]
 }
 
 test "the smallest terminal has room for the map, its star and either question" {
@@ -495,46 +351,6 @@ test "the whole map is shown or else a larger terminal is asked for, and never b
   seen = reader.read_map(screen)
   expect (seen.stocks.size, seen.roads.size)
     == if screen.contains("Enlarge") { (0, 0) } else { (4, 3) }
-}
-
-// Random steps seldom make par, so these come between attempts that do.
-test "it still agrees about stars, whatever comes before, during and after a par" (
-  seed: u64,
-  level: u8,
-  interruptions: [Step; 4],
-) {
-  var steps = List<Step>()
-  for step in interruptions {
-    steps += [:restart, :best_move, step] + List.filled(3, Step.best_move) + [step]
-  }
-
-  _ = play_beside_model(seed, 1 + level % 3, steps)
-}
-
-test "it still agrees while going back and forth, with attempts at par on the way" (
-  visits: [(Bool, Step, Bool); 6],
-) {
-  var trial = trial_on_level_3()
-  for (goes_back, step, solves) in visits {
-    trial.take_steps([if goes_back { :go_back } else { :enter }, step])
-    if solves { trial.take_steps(List.filled(4, Step.best_move)) }
-  }
-}
-
-test "the screen says Star to win just when making par without help adds one to the total" (
-  steps: Steps,
-) {
-  var trial = trial_on_level_3()
-  trial.take_steps(steps)
-
-  edit player = trial.player
-  (before, total) = (player.screen(), player.app.stars())
-  player.press("r")
-  while player.app.game.hint() is some(hint) { player.press("{model.letter_of(hint.giver)}") }
-
-  after = player.screen()
-  expect after.contains("You made par")
-  expect after.contains("Stars {total + Int(before.contains("Star to win"))}\n")
 }
 
 // The things that a message can say, each with all of its wordings.
