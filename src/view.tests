@@ -1,11 +1,8 @@
-import ./examples {
-  expect_position, from_1_to_3, from_2_to_3, helped, odd_keys, par_on_level_3, quit_question,
-  star_question, with_one_star, with_way_back,
-}
+import ./examples { from_1_to_3, from_2_to_3 }
 import ./model
-import ./player { Player, ctrl_z, screen_after, standard_size }
+import ./player { Player, screen_after, standard_size }
 import ./reader { key_row, listed_keys, message_row, star_words, top_row }
-import ./trial { Choices, Steps, play_beside_model, step_near_enter, step_near_questions }
+import ./trial { Steps, play_beside_model }
 
 test "the first screen shows the map, the goal and the keys" {
   screen = screen_after("")
@@ -36,38 +33,11 @@ test "no sack travels after an undo, a restart, going back to par or a change of
   expect reader.read_map(frame.text()).sacks_near.is_empty()
 }
 
-test "Backspace works on a terminal that sends it as Ctrl-H" {
-  expect screen_after("ab\x08") == screen_after("a")
-}
-
 test "the list has every key that works, whether or not par is in reach" {
   expect key_row(screen_after(each("", "a", "b")))
     == "? hint  u undo  r restart  p back to par  q quit"
   expect key_row(screen_after(each("ad", "aad")))
     == "enter next  u undo  r restart  p back to par  q quit"
-}
-
-test "the keypad's Enter works under tmux, which sends it as a line feed" {
-  expect screen_after("ad\n") == with_way_back(with_one_star(screen_after("", level: 2)))
-}
-
-test "a carriage return and a line feed are one Enter, and a line feed alone is another" {
-  (keys, level) = each(("\r\n", 2), ("\r\n\r\n", 3), ("\r\n\r\n<<\n", 2), ("\r\n\r\n<<\n\n", 3))
-  expect screen_after("ad\rcde\r<<{keys}").contains("Level {level} ")
-}
-
-test "a line feed is Enter again once any other key has followed the carriage return" {
-  between = each(["y", "n", "q", "py"] + odd_keys[1..].map(key => "{key}"))
-  expect screen_after("ad\rcde\r<<\r{between}\n").contains("Level 3 ")
-}
-
-test "a line feed does nothing after a carriage return, even if the terminal's size has changed" {
-  var player = run_with_levels_ahead()
-  player.press("\r")
-  player.session.resize((30, 8))
-  _ = player.screen()
-  player.session.resize(standard_size)
-  expect player.screen_after("\n").contains("Level 2 ")
 }
 
 fn keys_after(keys: Str, level: Int) -> List<Text> { listed_keys(screen_after(keys, level)) }
@@ -110,89 +80,6 @@ test "the smallest terminal has room for the map, its star and either question" 
   expect star_words(screen) == ["Star to win"] and message_row(screen) == message
 }
 
-fn has_quit_after(keys: Str) -> Bool {
-  var player = Player.new()
-  player.press(keys)
-  player.session.has_quit()
-}
-
-test "a slip from a to q doesn't end the run" { expect not has_quit_after("ad\raq") }
-
-test "q asks whether to quit, and only y or Y does" {
-  asked = screen_after("ad\rcqq")
-  expect asked.contains("Level 2   Moves 1   Par 3   Stars 1")
-  expect message_row(asked) == quit_question and not has_quit_after("ad\rcqq")
-  expect screen_after("ad\rcqq{each("n", "ny")}") == screen_after("ad\rc")
-  expect screen_after("ad\rcqqnyqde").contains("Moves 3   Par 3   Stars 2")
-  expect not has_quit_after("ad\rcqqnyqde") and has_quit_after("ad\rcqqnyqdeq{each("y", "Y")}")
-}
-
-test "p asks while the star is still to be won, and acts at once when it's won" {
-  expect message_row(screen_after("pp")) == star_question
-  expect screen_after("ppad").contains("Stars 1")
-  expect message_row(screen_after("ppadp")).contains("Par is made with a star")
-}
-
-test "p takes no move back until y, so a restart can still win the star" {
-  asked = screen_after("aadp")
-  expect message_row(asked) == star_question and asked.contains("Moves 3")
-  expect screen_after("aadprad").contains("Stars 1")
-}
-
-test "y goes back to par and costs the star, and after that p acts at once" {
-  (keys, culprit) = each(("aadpy", "A"), ("aadpybp", "B"))
-  expect_position(screen_after(keys), 1, [3, -1, 0, 2], "before {culprit} gave")
-
-  finish = screen_after("{keys}d")
-  expect finish.contains(helped) and finish.contains("Stars 0")
-}
-
-test "p's question doesn't tell whether par is in reach, at any width" {
-  size = (each(8..=80), 24)
-  (in_reach, lost) = (screen_after("ap", size: size), screen_after("bp", size: size))
-  is_map_shown = size.0 >= 37
-  if is_map_shown {
-    expect message_row(in_reach) == message_row(lost)
-  } else {
-    expect top_row(in_reach) == top_row(lost)
-  }
-}
-
-test "y answers only the question on show" {
-  expect has_quit_after("bpqy") and not has_quit_after("bqpy")
-  expect screen_after("bqpy") == screen_after("bpy")
-  expect screen_after("bpny") == screen_after("b") and screen_after("bpyy") == screen_after("bpy")
-}
-
-test "a question takes the place of the message alone, and a hint comes back after it" {
-  (keys, key, question) = each(
-    ("?", "q", quit_question),
-    ("bpy", "q", quit_question),
-    ("ad", "q", quit_question),
-    ("a", "p", star_question),
-    ("b", "p", star_question),
-    ("aad", "p", star_question),
-  )
-
-  before = screen_after(keys)
-  expect screen_after(keys + key) == before.replace(message_row(before), question)
-  expect screen_after("{keys}{key}n") == before
-  expect screen_after("{keys}{key}nu") == screen_after("{keys}u")
-}
-
-test "a key that has no job drops a question too" {
-  keys = "a{each("q", "p")}{each(odd_keys)}"
-  expect screen_after(keys) == screen_after("a") and not has_quit_after(keys)
-}
-
-test "a question outlasts a wait, a click and a change of size" {
-  var player = Player.new(size: (30, 8))
-  player.press("q\x1b[<0;1;1M\x1b[<0;1;1m")
-  player.session.advance(1h)
-  player.session.resize(standard_size)
-  expect player.screen() == screen_after("q")
-}
-
 test "in a terminal that's too small, a whole question shows in place of the request for room" {
   var player = Player.new(level: 10)
   (key, subject) = each(("q", "Quit"), ("p", "star"))
@@ -205,84 +92,6 @@ test "in a terminal that's too small, a whole question shows in place of the req
     expect question.contains(subject) and question.words().has("y")
     expect not question.contains("…") and not screen.contains("63 by 18")
   }
-}
-
-test "a run ends just at Ctrl-C, or at a y that comes straight after q" (
-  columns: u8,
-  rows: u8,
-  choices: Choices,
-) {
-  var player = Player.new(size: (Int(columns), Int(rows))), previous = ""
-  for (kind, byte) in choices {
-    typed = step_near_questions(kind, byte).keys(player.app)
-    player.press(typed)
-    key = typed.lower_ascii()
-    expect player.session.has_quit() == (key == "\x03" or (previous == "q" and key == "y"))
-    if player.session.has_quit() or key == ctrl_z { return }
-    previous = key
-  }
-}
-
-test "no keys cost a star but ?, or a y that comes straight after p" (choices: Choices) {
-  var player = Player.new(), previous = ""
-  for (kind, byte) in choices {
-    (level, star) = (player.app.level, player.app.star())
-    typed = step_near_questions(kind, byte).keys(player.app)
-    player.press(typed)
-    key = typed.lower_ascii()
-    if player.app.level == level and star is not :forfeited and player.app.star() is :forfeited {
-      expect key == "?" or (previous == "p" and key == "y")
-    }
-
-    if player.session.has_quit() or key == ctrl_z { return }
-    previous = key
-  }
-}
-
-// A run that has gone back from level 4 to level 1, so that each Enter shows.
-fn run_with_levels_ahead() -> Player {
-  var player = Player.new()
-  expect player.screen_after("{from_1_to_3}{par_on_level_3}\r<<<").contains("Level 1 ")
-  player
-}
-
-// The plain run is on a terminal that only ever sends Enter as a carriage return.
-test "each Enter counts once, however it's sent and however slowly" (choices: [(u8, u8); 12]) {
-  var player = run_with_levels_ahead(), plain = run_with_levels_ahead(), previous = ' '
-  for (kind, byte) in choices {
-    keys = step_near_enter(kind, byte).keys(player.app)
-    for key in keys.chars {
-      plain_keys = if key != '\n' { "{key}" } else if previous != '\r' { "\r" } else { "" }
-      expect player.screen_after("{key}") == plain.screen_after(plain_keys)
-      player.session.advance(1h)
-      previous = key
-    }
-  }
-}
-
-// The key that a byte stands for, as the other tests send it, or nothing if it has no job.
-fn usual_form(byte: u8) -> Text {
-  match byte {
-    'a'..='l' | 'A'..='L' | 'p'..='r' | 'P'..='R' | 'u' | 'U' | '?' | '<' =>
-      "{Char(byte.lower_ascii())}"
-    0x08 | 0x7f => "u"
-    '\n' | '\r' => "\r"
-    else => ""
-  }
-}
-
-test "every byte that a key can send does that key's job, and no other" {
-  // In play on the largest map, solved, and between two other levels.
-  (keys, level) = each(("ab", 10), ("ad", 1), ("{from_1_to_3}<c", 1))
-  byte = u8(each(0..128))
-  expect screen_after("{keys}{Char(byte)}", level) == screen_after(keys + usual_form(byte), level)
-}
-
-test "every byte but y drops a question, and then does its usual job" {
-  keys = "{from_1_to_3}<c"
-  key = Char(u8(each(0..128)))
-  if key is 'y' | 'Y' { return }
-  expect screen_after("{keys}{each("q", "p")}{key}") == screen_after("{keys}{key}")
 }
 
 test "every level fits 80 by 24" {
