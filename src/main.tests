@@ -95,3 +95,9 @@ test "there's no level 0, and no starting past level 1,000,000" {
   Env.arguments = ["--level", each("0", "1000001")]
   expect main() == 2
 }
+
+test "a seed that isn't a number from 0 to 2^64 - 1 is refused by name" {
+  run_as_written()
+  Env.arguments = ["--seed", each("x", "-1", "18446744073709551616")]
+  expect main() == 2 and Log.lines.any(line => line.contains("--seed"))
+}

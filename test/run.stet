@@ -110,7 +110,15 @@ fn go_back_from_level_11(edit player: Player) {
   player.return_to("\r", 11, eleventh)
 }
 
+// This is here because `--help` ends the process, and so would end a test of `main`.
+fn ask_for_usage() {
+  program = Env.get("PROGRAM") else panic("PROGRAM isn't set")
+  usage = exec.output("{program} --help", timeout: 60s)
+  if not (usage.contains("--level") and usage.contains("--seed")) { panic("--help said {usage}") }
+}
+
 fn main() {
+  ask_for_usage()
   with_program(level: 1, seed: 1, play: (edit player) => play_from_the_start(edit player))
   with_program(level: 10, seed: none, play: (edit player) => go_back_from_level_11(edit player))
 }

@@ -1,4 +1,5 @@
 // Hints. What they cost is in stars.tests.
+import ../examples { with_star_lost }
 import ../model
 import ../player { Player, screen_after }
 import ../reader { Lit, hinted_village, message_row }
@@ -7,6 +8,12 @@ import ../trial { Step, Steps, play_beside_model }
 test "a hint shows until a move or an undo" {
   expect screen_after("?").contains("Hint: let A give. The best finish from here takes 2 moves.")
   expect not screen_after("?a").contains("Hint:") and not screen_after("a?u").contains("Hint:")
+}
+
+test "a hint stays when there's nothing to restart, but goes when there's nothing to undo" {
+  expect message_row(screen_after("?r"))
+    == "Hint: let A give. The best finish from here takes 2 moves."
+  expect screen_after("?ru") == with_star_lost(screen_after(""))
 }
 
 test "a hint lights up the village that it names, and after a move the giver is lit instead" {

@@ -1,6 +1,6 @@
 // Which keys the last row lists.
 import ../examples { from_1_to_3, from_2_to_3 }
-import ../player { screen_after }
+import ../player { Player, screen_after }
 import ../reader { key_row, listed_keys }
 
 fn keys_after(keys: Str, level: Int) -> List<Text> { listed_keys(screen_after(keys, level)) }
@@ -21,6 +21,14 @@ test "the list has < and Enter just when they'd do something" {
     == "enter next  < previous level  u undo  r restart  p back to par  q quit"
   expect key_row(screen_after("{from_1_to_3}<<<b\r"))
     == "? hint  enter next  < previous level  u undo  r restart  p back to par  q quit"
+}
+
+test "a key stands out from its job, which is dim" {
+  var player = Player.new(size: (each(37, 48, 80), 24))
+  runs = player.frame_after("ad").runs().last() else panic("the screen has no rows")
+  bright =
+    runs.filter(run => not run.style.dim).flat_map(run => run.text.words().map(word => "{word}"))
+  expect bright == ["enter", "u", "r", "p", "q"]
 }
 
 test "a narrow list leaves out Enter on an unsolved map, and then <, only for want of room" {

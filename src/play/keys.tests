@@ -41,6 +41,11 @@ test "a carriage return and a line feed are one Enter, and a line feed alone is 
   expect screen_after("ad\rcde\r<<{keys}").contains("Level {level} ")
 }
 
+test "Alt-Enter isn't Enter, but a line feed does nothing straight after it too" {
+  expect screen_after(each("ad\x1b\r", "ad\x1b\r\n")) == screen_after("ad")
+  expect screen_after("ad\x1b\r\n\n").contains("Level 2 ")
+}
+
 test "a line feed is Enter again once any other key has followed the carriage return" {
   between = each(["y", "n", "q", "py"] + odd_keys[1..].map(key => "{key}"))
   expect screen_after("ad\rcde\r<<\r{between}\n").contains("Level 3 ")

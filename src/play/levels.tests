@@ -1,9 +1,9 @@
 // Going on a level with Enter, and back with <. How Enter is sent is in keys.tests.
 import ../examples {
-  expect_position, expect_stars, from_1_to_3, from_2_to_3, starred, with_one_star,
+  expect_position, expect_stars, from_1_to_3, from_2_to_3, starred, with_one_star, with_star_won,
 }
-import ../player { screen_after }
-import ../reader { above_keys }
+import ../player { Player, screen_after }
+import ../reader { above_keys, star_words }
 import ../trial { Step, trial_on_level_3 }
 
 fn expect_as_dealt(screen: Str, level: Int) {
@@ -54,6 +54,16 @@ test "on the furthest level, Enter needs a solved map, even if it was solved on 
   expect_as_dealt(screen_after("aad\rccde<"), level: 1)
   expect_as_dealt(screen_after("aad\rccde<\r\r"), level: 2)
   expect_as_dealt(screen_after("aad\rccde<\r\rccde\r"), level: 3)
+}
+
+test "a run goes on past the highest level that it can start at, and comes back" {
+  var player = Player.new(level: 1_000_000)
+  dealt = player.screen()
+  expect_stars(player.screen_after("abcdeefghill"), 1, starred)
+
+  next = player.screen_after("\r")
+  expect next.contains("Level 1000001   Moves 0   Par 12 ") and star_words(next) == ["Star to win"]
+  expect above_keys(player.screen_after("<<")) == above_keys(with_star_won(dealt))
 }
 
 test "the screen agrees with the model while going back and forth, with attempts at par on the way" (

@@ -1,5 +1,6 @@
 // How much room a map needs, and what shows in a terminal that's too small.
 import ../app { App }
+import ../examples { expect_stars, helped }
 import ../model
 import ../player { Player, screen_after, standard_size }
 import ../reader { message_row, star_words, top_row }
@@ -81,6 +82,17 @@ test "the keys still work while the terminal is too small" {
   expect reader.read_map(player.screen_after("bcub")).stocks.is_empty()
   player.session.resize(standard_size)
   expect player.screen() == screen_after("bb")
+}
+
+test "p and y work while the terminal is too small, and the answer shows once it's enlarged" {
+  var player = Player.new(size: (30, 8))
+  expect top_row(player.screen_after("bpy")) == "Enlarge to 37 by 13"
+
+  player.session.resize(standard_size)
+  screen = player.screen()
+  expect top_row(screen).contains("Moves 0 ") and star_words(screen) == ["Star lost"]
+  expect message_row(screen) == "Back to just before B gave, which was the move that lost par."
+  expect_stars(player.screen_after("ad"), 0, helped)
 }
 
 test "a screen of any size can be drawn" (columns: u8, rows: u8) {
