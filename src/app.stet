@@ -198,18 +198,10 @@ pub spec fn is_back_at_par(before: App, after: App) -> Bool {
     }
 }
 
-// Where going back would cost the star, this only asks, whether or not par is in reach.
-pub fn App.back_to_par(edit self) {
-  claim if (old self).star() is :to_be_won {
-    self == App { ..old self, question: :spend_star }
-  } else {
-    is_back_at_par(old self, self) and @question == old @question
-  }
-
-  if @star() is :to_be_won {
-    @question = :spend_star
-    return
-  }
+// Going back to par is help, so the callers first see to it that the star is settled.
+fn App.back_to_par(edit self) {
+  proved require @star() is not :to_be_won
+  claim is_back_at_par(old self, self) and @question == old @question
 
   before = copy @game
   if @game.back_to_par() is some(culprit) {
@@ -221,8 +213,21 @@ pub fn App.back_to_par(edit self) {
   }
 }
 
-// Agrees to the question that `back_to_par` asked.
-pub fn App.spend_star(edit self) {
+// The player has to agree first if this would cost the star. Whether par is in reach makes no
+// difference to that, or the question itself would be help.
+pub fn App.request_back_to_par(edit self) {
+  claim if (old self).star() is :to_be_won {
+    self == App { ..old self, question: :spend_star }
+  } else {
+    is_back_at_par(old self, self) and @question == old @question
+  }
+
+  if @star() is :to_be_won { @question = :spend_star } else { @back_to_par() }
+}
+
+// Grants the request that's waiting on this question. The star goes even if no move is taken back,
+// since the player then learns that par is in reach.
+pub fn App.agree_to_spend_star(edit self) {
   claim if old @question == Question.spend_star {
     is_back_at_par(old self, self) and @question is none
   } else {

@@ -44,7 +44,7 @@ fn handle_keys(edit app: App) {
   if app.question is some(question) and is_letter_pressed('Y') {
     match question {
       :quit => ui.quit()
-      :spend_star => app.spend_star()
+      :spend_star => app.agree_to_spend_star()
     }
   }
 
@@ -58,7 +58,7 @@ fn handle_keys(edit app: App) {
   if app.can_go_back() and ui.is_pressed(:char('<')) { app.go_back() }
   if is_letter_pressed('U') or is_backspace_pressed() { app.undo() }
   if is_letter_pressed('R') { app.restart() }
-  if is_letter_pressed('P') { app.back_to_par() }
+  if is_letter_pressed('P') { app.request_back_to_par() }
   if is_letter_pressed('Q') { app.ask_to_quit() }
 }
 

@@ -45,12 +45,12 @@ fn perform(edit app: App, action: Action, now: Duration) {
     :give(giver) => if giver < app.game.sacks.size { app.give(giver, now) }
     :restart => app.restart()
     :ask_for_hint => app.ask_for_hint()
-    :back_to_par => app.back_to_par()
+    :back_to_par => app.request_back_to_par()
     :undo => app.undo()
     :advance => app.advance()
     :go_back => app.go_back()
     :ask_to_quit => app.ask_to_quit()
-    :agree => app.spend_star()
+    :agree => app.agree_to_spend_star()
     :idle_key => {}
   }
 }
