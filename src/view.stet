@@ -1,9 +1,9 @@
-// What the screen shows, and what each key does.
-import bytes { encode_to, try_decode }
+// What the screen shows.
 import extra/term_ui as ui
 import extra/tui { Frame, Style }
 import ./app { App, Help, Question, Star }
 import ./game { Game, Hint }
+import ./keys { Command }
 import ./picture { Percent, Spotlight, letter }
 
 const hint_color: tui.Color = :cyan
@@ -36,96 +36,33 @@ pub fn show(edit app: App) {
     if rows > 1 { list_keys(app, columns) }
   })
 
-  handle_keys(edit app)
+  keys.handle(edit app)
 }
 
-// A key is offered to these handlers in order, until one takes it.
-fn handle_keys(edit app: App) {
-  if app.question is some(question) and is_letter_pressed('Y') {
-    match question {
-      :quit => ui.quit()
-      :spend_star => app.agree_to_spend_star()
-    }
-  }
-
-  watch_keys(edit app)
-  for village in 0..app.game.sacks.size {
-    if is_letter_pressed(letter(village)) { app.give(village, ui.elapsed()) }
-  }
-
-  if not app.game.is_solved() and ui.is_pressed(:char('?')) { app.ask_for_hint() }
-  if app.can_advance() and is_enter_pressed() { app.advance() }
-  if app.can_go_back() and ui.is_pressed(:char('<')) { app.go_back() }
-  if is_letter_pressed('U') or is_backspace_pressed() { app.undo() }
-  if is_letter_pressed('R') { app.restart() }
-  if is_letter_pressed('P') { app.request_back_to_par() }
-  if is_letter_pressed('Q') { app.ask_to_quit() }
-}
-
-// Drops any question, and passes the key on to its usual job. But it takes a line feed that comes
-// straight after a carriage return, since some terminals send both for one Enter.
-fn watch_keys(edit app: App) {
-  ui.with_state("keys", "enter", false, try_decode<Bool>, encode_to<Bool>, (edit after_return) => {
-    ui.on_event(event => {
-      if not is_typed(event) { return false }
-      app.drop_question()
-      is_same_enter = after_return and event is :key(:char('j'), :ctrl)
-      after_return = event is :key(:enter, _)
-      is_same_enter
-    })
-  })
-}
-
-// A few keys, such as the keypad's middle one, are `:unknown`, which `ui.intercept_keys` skips.
-fn is_typed(event: tui.Event) -> Bool { event is :key(_, _) | :paste(_) | :unknown(_) }
-
-// The map shows capitals, so a letter works with or without Shift.
-fn is_letter_pressed(capital: Char) -> Bool {
-  ui.is_pressed(:char(capital.lower_ascii())) or ui.is_pressed(:char(capital))
-}
-
-// Under tmux, the keypad's Enter arrives as a line feed, which is Ctrl-J.
-fn is_enter_pressed() -> Bool {
-  ui.is_pressed(:enter) or ui.is_pressed(:char('j'), mods: :ctrl)
-}
-
-// Some terminals send Backspace as Ctrl-H.
-fn is_backspace_pressed() -> Bool {
-  ui.is_pressed(:backspace) or ui.is_pressed(:char('h'), mods: :ctrl)
-}
-
-table Command | full: Str          | brief: Str   | briefest: Str {
-  hint        | "? hint"           | "? hint"     | "? hint"
-  advance     | "enter next"       | "enter next" | "enter go"
-  go_back     | "< previous level" | "< back"     | "< back"
-  undo        | "u undo"           | "u undo"     | "u undo"
-  restart     | "r restart"        | "r restart"  | "r reset"
-  back_to_par | "p back to par"    | "p par"      | "p par"
-  quit        | "q quit"           | "q quit"     | "q quit"
-}
-
-fn is_offered(command: Command, app: App) -> Bool {
-  match command {
-    :hint => not app.game.is_solved()
-    :advance => app.can_advance()
-    :go_back => app.can_go_back()
-    :undo | :restart | :back_to_par | :quit => true
-  }
+// A command's key and its job: in full, briefly, and most briefly.
+table key_help(command: Command) -> (Str, Str, Str) {
+  :hint        => ("? hint", "? hint", "? hint")
+  :advance     => ("enter next", "enter next", "enter go")
+  :go_back     => ("< previous level", "< back", "< back")
+  :undo        => ("u undo", "u undo", "u undo")
+  :restart     => ("r restart", "r restart", "r reset")
+  :back_to_par => ("p back to par", "p par", "p par")
+  :quit        => ("q quit", "q quit", "q quit")
 }
 
 fn key_wordings(commands: [Command]) -> List<Text> {
   [
-    commands.map(command => command.full).join("  "),
-    commands.map(command => command.brief).join("  "),
-    commands.map(command => command.brief).join(" "),
-    commands.map(command => command.briefest).join(" "),
+    commands.map(command => key_help(command).0).join("  "),
+    commands.map(command => key_help(command).1).join("  "),
+    commands.map(command => key_help(command).1).join(" "),
+    commands.map(command => key_help(command).2).join(" "),
   ]
 }
 
 // `ui.key_help` has just one wording, which would wrap under the narrowest map.
 fn list_keys(app: App, columns: Size) {
   // Where no wording has room for them all, Enter goes if the map is unsolved, and then < does.
-  offered = Command.all.filter(command => is_offered(command, app))
+  offered = Command.all.filter(command => command.is_available(app))
   fewer = offered.filter(command => command is not :advance or app.game.is_solved())
   fewest = fewer.filter(command => command is not :go_back)
   wordings = key_wordings(offered) + key_wordings(fewer) + key_wordings(fewest)
