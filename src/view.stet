@@ -1,10 +1,10 @@
-// What the screen shows.
+// Lays out the screen. Its words are in wording.stet, and what the keys do is in keys.stet.
 import extra/term_ui as ui
 import extra/tui { Frame, Style }
-import ./app { App, Help, Question, Star }
-import ./game { Game, Hint }
+import ./app { App }
 import ./keys { Command }
-import ./picture { Percent, Spotlight, letter }
+import ./picture { Percent, Spotlight }
+import ./wording { fitted }
 
 const hint_color: tui.Color = :cyan
 const grain_color: tui.Color = :yellow
@@ -23,10 +23,10 @@ pub fn show(edit app: App) {
     (needed_columns, map_rows) = picture.smallest_size(app.layout)
     needed_rows = map_rows + rows_around_map
     if columns < needed_columns or rows < needed_rows {
-      ask_for_room(app, "{needed_columns} by {needed_rows}", columns)
+      ask_for_room(app, needed_columns, needed_rows, columns)
     } else {
       heading(app, columns)
-      ui.label(star_status(app.star()), style: Style { color: grain_color }, align: :right)
+      ui.label(wording.star_status(app.star()), style: Style { color: grain_color }, align: :right)
       show_map(app)
       ui.label("")
       message(app, columns)
@@ -78,41 +78,21 @@ fn list_keys(app: App, columns: Size) {
 }
 
 fn heading(app: App, columns: Size) {
-  parts = [
-    "Level {app.level}",
-    "Moves {app.game.moves.size}",
-    "Par {app.game.puzzle.par}",
-    "Stars {app.stars()}",
-  ]
-
   // The title only gets the room that the score leaves.
-  score = fitted([parts.join("   "), parts.join("  "), parts.join(" ")], columns)
-  title = fitted(["Grain for Every Village", "Grain", ""], columns - score.char_count() - 2)
+  score = fitted(wording.score(app), columns)
+  title = fitted(wording.titles, columns - score.char_count() - 2)
   ui.row(() => {
     ui.label(title, style: Style { color: grain_color, bold: true })
     ui.label(score, style: Style { bold: true }, align: :right, width: :fill)
   })
 }
 
-table star_status(star: Star) -> Str {
-  :to_be_won => "Star to win"
-  :won       => "Star won"
-  :forfeited => "Star lost"
-}
-
-// Words that are cut off can mislead, as when "27 moves" becomes "2…". So anything that may not fit
-// has several wordings, the longest first, and this picks one for a row of this width.
-fn fitted(wordings: [Text], columns: Int) -> Text {
-  wordings.first_where(wording => wording.char_count() <= columns) else wordings[wordings.size - 1]
-}
-
 // The keys still work while the map doesn't fit, so a question has to show here too.
-fn ask_for_room(app: App, size: Str, columns: Size) {
+fn ask_for_room(app: App, needed_columns: Int, needed_rows: Int, columns: Size) {
   if app.question is some(question) {
-    ui.text(fitted(warning(question), columns), style: question_style)
+    ui.text(fitted(wording.question(question), columns), style: question_style)
   } else {
-    wordings = ["Enlarge the terminal to {size} to see this map.", "Enlarge to {size}", "{size}"]
-    ui.text(fitted(wordings, columns))
+    ui.text(fitted(wording.request_for_room(needed_columns, needed_rows), columns))
   }
 }
 
@@ -120,6 +100,8 @@ fn show_map(app: App) {
   lit = spotlight(app, ui.elapsed())
   if lit?.traveled is not none { _ = ui.every("travel", frame_time) }
   ui.canvas((edit frame) => {
+    // This only returns false if the map doesn't fit, and `show` has checked that it does. The rest
+    // takes just `rows_around_map`, since nothing wraps at a width that a map fits in.
     _ = picture.draw(edit frame, app.layout, app.game.sacks, lit)
   })
 }
@@ -136,110 +118,16 @@ fn spotlight(app: App, now: Duration) -> Spotlight? {
   Spotlight { village: giver, color: grain_color, traveled }
 }
 
-// The last wording of each message has to fit the narrowest map, which has 37 columns.
 fn message(app: App, columns: Size) {
   (wordings, style) = if app.question is some(question) {
-    (warning(question), question_style)
+    (wording.question(question), question_style)
   } else if app.help is some(help) {
-    (answer(help, app), Style { color: hint_color, bold: true })
+    (wording.answer(help, app), Style { color: hint_color, bold: true })
   } else if app.game.is_solved() {
-    (verdict(app), Style { color: :green, bold: true })
+    (wording.verdict(app), Style { color: :green, bold: true })
   } else {
-    (progress(app.game), Style {})
+    (wording.progress(app.game), Style {})
   }
 
   ui.label(fitted(wordings, columns), style: style)
-}
-
-// The last wording has to fit wherever a request for room does, which takes 8 columns.
-fn warning(question: Question) -> List<Text> {
-  match question {
-    :quit => [
-      "Quit, and end this run? Press y to quit, or any other key to cancel.",
-      "Quit? Press y to quit.",
-      "Quit? y quits.",
-      "Quit? y",
-    ]
-    :spend_star => [
-      "p costs this level's star. Press y to go ahead, or any other key to cancel.",
-      "p costs the star. Press y to go ahead.",
-      "p costs the star. y goes ahead.",
-      "Lose the star? y",
-      "Lose star? y",
-      "-star? y",
-    ]
-  }
-}
-
-fn answer(help: Help, app: App) -> List<Text> {
-  match help {
-    :hint(hint) => advice(hint, app.game)
-    :went_back(culprit) => [
-      "Back to just before {letter(culprit)} gave, which was the move that lost par.",
-      "Back to before {letter(culprit)} gave and lost par.",
-    ]
-    :nothing_to_take_back if app.game.is_solved() => [
-      "Nobody is short! Par is made {credit(app)}, so there's nothing to take back.",
-      "Solved. Par is made {credit(app)}.",
-    ]
-    :nothing_to_take_back => [
-      "Par is in reach, so there's nothing to take back.",
-      "Par is in reach.",
-    ]
-  }
-}
-
-fn advice(hint: Hint, game: Game) -> List<Text> {
-  move = "Hint: let {letter(hint.giver)} give."
-  distance = hint.moves_left.with_noun("move", "moves")
-  if game.is_par_in_reach() {
-    return ["{move} The best finish from here takes {distance}.", "{move} {distance} left."]
-  }
-
-  terse = "Hint: {letter(hint.giver)}. {hint.moves_left.with_commas()} left."
-  [
-    "{move} The best finish takes {distance}. Par is out of reach: press p.",
-    "{move} {distance} left. Par is out of reach: press p.",
-    "{move} {distance} left. Par lost: press p.",
-    "{terse} Par lost: press p.",
-    "{terse} Par lost: p.",
-  ]
-}
-
-// How par was made, on a map that's solved in par.
-fn credit(app: App) -> Str {
-  if app.star() is :won { "with a star" } else { "with help" }
-}
-
-fn verdict(app: App) -> List<Text> {
-  extra = app.game.moves.size - app.game.puzzle.par
-  if extra == 0 {
-    outcome = if app.star() is :won {
-      ", and this map has its star"
-    } else {
-      " with help, so there's no star"
-    }
-
-    return ["Nobody is short! You made par{outcome}.", "Solved. You made par {credit(app)}."]
-  }
-
-  over = "Nobody is short! That was {extra.with_noun("move", "moves")} over par."
-  [
-    "{over} Press p to go back, or r to restart.",
-    "{over} Press p to go back.",
-    "Nobody is short! {extra.with_commas()} over par. Press p.",
-    "Solved, {extra.with_commas()} over par. Press p.",
-  ]
-}
-
-fn progress(game: Game) -> List<Text> {
-  giver = game.moves.last() else return [
-    "Leave nobody short. Press a village's letter to send a sack down all its roads.",
-    "Leave nobody short. Letters send a sack down each road.",
-    "Leave nobody short. Press a letter.",
-  ]
-
-  sent = game.puzzle.roads.count(road => road.other_end(giver) is not none)
-  short = game.sacks.count(held => held < 0).with_noun("village is", "villages are")
-  ["{letter(giver)} gave {sent.with_noun("sack", "sacks")}. {short} short."]
 }
