@@ -2,7 +2,7 @@
 import extra/term_ui as ui
 import extra/tui { Frame, Style }
 import ./app { App }
-import ./keys { Command }
+import ./keys
 import ./picture { Percent, Spotlight }
 import ./wording { fitted }
 
@@ -37,44 +37,6 @@ pub fn show(edit app: App) {
   })
 
   keys.handle(edit app)
-}
-
-// A command's key and its job: in full, briefly, and most briefly.
-table key_help(command: Command) -> (Str, Str, Str) {
-  :hint        => ("? hint", "? hint", "? hint")
-  :advance     => ("enter next", "enter next", "enter go")
-  :go_back     => ("< previous level", "< back", "< back")
-  :undo        => ("u undo", "u undo", "u undo")
-  :restart     => ("r restart", "r restart", "r reset")
-  :back_to_par => ("p back to par", "p par", "p par")
-  :quit        => ("q quit", "q quit", "q quit")
-}
-
-fn key_wordings(commands: [Command]) -> List<Text> {
-  [
-    commands.map(command => key_help(command).0).join("  "),
-    commands.map(command => key_help(command).1).join("  "),
-    commands.map(command => key_help(command).1).join(" "),
-    commands.map(command => key_help(command).2).join(" "),
-  ]
-}
-
-// `ui.key_help` has just one wording, which would wrap under the narrowest map.
-fn list_keys(app: App, columns: Size) {
-  // Where no wording has room for them all, Enter goes if the map is unsolved, and then < does.
-  offered = Command.all.filter(command => command.is_available(app))
-  fewer = offered.filter(command => command is not :advance or app.game.is_solved())
-  fewest = fewer.filter(command => command is not :go_back)
-  wordings = key_wordings(offered) + key_wordings(fewer) + key_wordings(fewest)
-
-  var runs = List<tui.Run>()
-  for word in fitted(wordings, columns).split(' ') {
-    is_key = word.size == 1 or word == "enter"
-    text = if runs.is_empty() { "{word}" } else { " {word}" }
-    runs.push(tui.Run { text, style: Style { dim: not is_key } })
-  }
-
-  ui.styled_text(runs)
 }
 
 fn heading(app: App, columns: Size) {
@@ -130,4 +92,19 @@ fn message(app: App, columns: Size) {
   }
 
   ui.label(fitted(wordings, columns), style: style)
+}
+
+// `ui.key_help` has just one wording, which would wrap under the narrowest map.
+fn list_keys(app: App, columns: Size) {
+  list = wording.key_list(app, columns)
+  var runs = List<tui.Run>()
+  for at, entry in list.entries {
+    // One space comes before each later key, and a spaced list has another after each earlier job.
+    before = if at == 0 { "" } else { " " }
+    after = if list.is_spaced and at < list.entries.size - 1 { " " } else { "" }
+    runs.push(tui.Run { text: "{before}{entry.key}" })
+    runs.push(tui.Run { text: " {entry.job}{after}", style: Style { dim: true } })
+  }
+
+  ui.styled_text(runs)
 }

@@ -5,6 +5,7 @@
 // map, which has 37 columns.
 import ./app { App, Help, Question, Star }
 import ./game { Game, Hint }
+import ./keys { Command }
 import ./picture { letter }
 
 // Picks the longest wording that fits a row of this width, or else the shortest.
@@ -129,4 +130,63 @@ pub fn progress(game: Game) -> List<Text> {
   sent = game.puzzle.roads.count(road => road.other_end(giver) is not none)
   short = game.sacks.count(held => held < 0).with_noun("village is", "villages are")
   ["{letter(giver)} gave {sent.with_noun("sack", "sacks")}. {short} short."]
+}
+
+pub data KeyEntry { key: Text, job: Text }
+
+// Entries are a space apart, or two if the list `is_spaced`.
+pub data KeyList { entries: List<KeyEntry>, is_spaced: Bool }
+
+// The ways to write the list of keys, the longest first. `job` is a position in `key_and_jobs`.
+table Brevity | job: Size | is_spaced: Bool {
+  full        | 0         | true
+  brief       | 1         | true
+  tight       | 1         | false
+  briefest    | 2         | false
+}
+
+// A command's key, and its job in full, briefly and most briefly.
+table key_and_jobs(command: Command) -> (Str, [Str; 3]) {
+  :hint        => ("?", ["hint", "hint", "hint"])
+  :advance     => ("enter", ["next", "next", "go"])
+  :go_back     => ("<", ["previous level", "back", "back"])
+  :undo        => ("u", ["undo", "undo", "undo"])
+  :restart     => ("r", ["restart", "restart", "reset"])
+  :back_to_par => ("p", ["back to par", "par", "par"])
+  :quit        => ("q", ["quit", "quit", "quit"])
+}
+
+// Picks the fullest list that fits a row of this width, or else the shortest.
+pub fn key_list(app: App, columns: Size) -> KeyList {
+  // Where no wording has room for them all, Enter goes if the map is unsolved, and then < does.
+  available = Command.all.filter(command => command.is_available(app))
+  fewer = available.filter(command => command is not :advance or app.game.is_solved())
+  fewest = fewer.filter(command => command is not :go_back)
+  fitted_list(available, columns)
+    else fitted_list(fewer, columns)
+    else fitted_list(fewest, columns)
+    else KeyList.new(fewest, :briefest)
+}
+
+fn fitted_list(commands: [Command], columns: Size) -> KeyList? {
+  for brevity in Brevity.all {
+    list = KeyList.new(commands, brevity)
+    if list.width() <= columns { return list }
+  }
+
+  none
+}
+
+fn KeyList.new(commands: [Command], brevity: Brevity) -> KeyList {
+  entries = commands.map(command => {
+    (key, jobs) = key_and_jobs(command)
+    KeyEntry { key, job: jobs[brevity.job] }
+  })
+
+  KeyList { entries, is_spaced: brevity.is_spaced }
+}
+
+fn KeyList.width(self) -> Int {
+  gap = if @is_spaced { 2 } else { 1 }
+  @entries.sum(entry => entry.key.size + 1 + entry.job.size + gap) - gap
 }
