@@ -6,15 +6,15 @@ import ./rules { Village }
 
 part proofs/app
 
-// The answer to a request for help. `went_back` has the giver of the move that lost par.
-pub type Help = hint(Hint) | went_back(Village) | nothing_to_take_back
+// The answer to a request for help. `par_lost_by` has the giver of the move that lost par.
+pub type Help = hint(Hint) | par_lost_by(Village) | nothing_to_take_back
 
 // An attempt that was given up by restarting or by going back to par, and how many of its moves the
 // next attempt kept.
 data Abandoned { game: Game, kept: Size }
 
-// A map starts with its star to be won. Whichever comes first, help or par, settles it for good.
-pub type Star = to_be_won | won | forfeited
+// A map starts with its star to win. Whichever comes first, help or par, settles it for good.
+pub type Star = to_win | won | lost
 
 // Something that can't be undone, and so waits for the player to agree.
 pub type Question = quit | spend_star
@@ -49,21 +49,20 @@ pub type App {
   claim every method { @seed == old @seed and @first_level == old @first_level }
 
   // Nothing but going to another level changes the map.
-  claim every method except [advance, go_back] {
+  claim every method except [go_to_next_level, go_to_previous_level] {
     @level == old @level and @layout == old @layout and @game.puzzle == old @game.puzzle
   }
 
   // A map gives one star at most, and nothing takes back a star or help.
   claim every method {
     @level_stars.size >= (old @level_stars).size
-      and every at, star in old @level_stars { star is :to_be_won or @level_stars[at] == star }
+      and every at, star in old @level_stars { star is :to_win or @level_stars[at] == star }
   }
 
   // Only a hint costs a star with no warning. Otherwise its question has to be on show first.
   claim every pub method except [ask_for_hint] {
-    old @question == Question.spend_star or every at, star in old @level_stars {
-      star is :forfeited or @level_stars[at] is not :forfeited
-    }
+    old @question == Question.spend_star
+      or every at, star in old @level_stars { star is :lost or @level_stars[at] is not :lost }
   }
 
 // The positions that undo will go back through, the latest last. Each is written as the moves that
@@ -92,9 +91,9 @@ pub fn App.new(seed: u64, level: Level) -> App {
   claim result.layout == levels.deal(seed, level).layout
   claim result.game.puzzle == levels.deal(seed, level).puzzle
   claim result.game.moves.is_empty() and result.past().is_empty()
-  claim result.star() is :to_be_won and result.stars() == 0
+  claim result.current_star() is :to_win and result.total_stars() == 0
 
-  as_dealt(seed, level, [:to_be_won], level)
+  as_dealt(seed, level, [:to_win], level)
 }
 
 // A run, at the start of one of the levels that it has reached.
@@ -111,13 +110,13 @@ fn as_dealt(seed: u64, first_level: Level, take level_stars: List<Star>, level: 
 }
 
 // The star of the map on screen.
-pub fn App.star(self) -> Star { @level_stars[@level - @first_level] }
+pub fn App.current_star(self) -> Star { @level_stars[@level - @first_level] }
 
 // This run's total.
-pub fn App.stars(self) -> Size { @level_stars.count(star => star is :won) }
+pub fn App.total_stars(self) -> Size { @level_stars.count(star => star is :won) }
 
 fn App.settle_star(edit self, outcome: Star) {
-  if @star() is :to_be_won { @level_stars[@level - @first_level] = outcome }
+  if @current_star() is :to_win { @level_stars[@level - @first_level] = outcome }
 }
 
 // A solved map stays solved, so that a stray key can't spoil it.
@@ -128,10 +127,10 @@ pub fn App.give(edit self, giver: Village, now: Duration) {
     @game.moves == old @game.moves + [giver] and @past() == (old self).past() + [old @game.moves]
   }
 
-  // A move adds to the total just when it makes par while the star is still to be won.
-  spec could_win = (old self).star() is :to_be_won and not (old @game).is_solved()
-  claim @stars()
-    == (old self).stars()
+  // A move adds to the total just when it makes par while the star is still to win.
+  spec could_win = (old self).current_star() is :to_win and not (old @game).is_solved()
+  claim @total_stars()
+    == (old self).total_stars()
       + Int(could_win and @game.is_solved() and @game.moves.size == @game.puzzle.par)
 
   if @game.is_solved() { return }
@@ -182,7 +181,7 @@ pub fn App.ask_for_hint(edit self) {
 
   hint = @game.hint() else return
   @help = :hint(hint)
-  @settle_star(:forfeited)
+  @settle_star(:lost)
 }
 
 // Says that `after` has gone back through the moves of `before`, to the latest position where par
@@ -190,7 +189,7 @@ pub fn App.ask_for_hint(edit self) {
 pub spec fn is_back_at_par(before: App, after: App) -> Bool {
   is_last_chance(after.game.puzzle, after.game.moves, before.game.moves)
     and match before.game.moves.get(after.game.moves.size) {
-      some(culprit) => after.help == Help.went_back(culprit)
+      some(culprit) => after.help == Help.par_lost_by(culprit)
         and after.past() == before.past() + [before.game.moves]
       none => after.help == Help.nothing_to_take_back
         and after.game == before.game
@@ -200,12 +199,12 @@ pub spec fn is_back_at_par(before: App, after: App) -> Bool {
 
 // Going back to par is help, so the callers first see to it that the star is settled.
 fn App.back_to_par(edit self) {
-  proved require @star() is not :to_be_won
+  proved require @current_star() is not :to_win
   claim is_back_at_par(old self, self) and @question == old @question
 
   before = copy @game
   if @game.back_to_par() is some(culprit) {
-    @help = :went_back(culprit)
+    @help = :par_lost_by(culprit)
     @gave_at = none
     @abandoned.push(Abandoned { game: before, kept: @game.moves.size })
   } else {
@@ -216,13 +215,13 @@ fn App.back_to_par(edit self) {
 // The player has to agree first if this would cost the star. Whether par is in reach makes no
 // difference to that, or the question itself would be help.
 pub fn App.request_back_to_par(edit self) {
-  claim if (old self).star() is :to_be_won {
+  claim if (old self).current_star() is :to_win {
     self == App { ..old self, question: :spend_star }
   } else {
     is_back_at_par(old self, self) and @question == old @question
   }
 
-  if @star() is :to_be_won { @question = :spend_star } else { @back_to_par() }
+  if @current_star() is :to_win { @question = :spend_star } else { @back_to_par() }
 }
 
 // Grants the request that's waiting on this question. The star goes even if no move is taken back,
@@ -236,7 +235,7 @@ pub fn App.agree_to_spend_star(edit self) {
 
   if @question != Question.spend_star { return }
   @question = none
-  @settle_star(:forfeited)
+  @settle_star(:lost)
   @back_to_par()
 }
 
@@ -254,28 +253,28 @@ pub fn App.drop_question(edit self) {
 
 fn App.is_on_furthest_level(self) -> Bool { @level - @first_level == @level_stars.size - 1 }
 
-pub fn App.can_advance(self) -> Bool { @game.is_solved() or not @is_on_furthest_level() }
+pub fn App.can_go_to_next_level(self) -> Bool { @game.is_solved() or not @is_on_furthest_level() }
 
 // Goes on one level. From the furthest, the map on screen has to be solved.
-pub fn App.advance(edit self) {
+pub fn App.go_to_next_level(edit self) {
   claim self
     == if old @level + 1 < @first_level + (old @level_stars).size {
       as_dealt(@seed, @first_level, old @level_stars, old @level + 1)
     } else if (old @game).is_solved() {
-      as_dealt(@seed, @first_level, old @level_stars + [:to_be_won], old @level + 1)
+      as_dealt(@seed, @first_level, old @level_stars + [:to_win], old @level + 1)
     } else {
       old self
     }
 
-  if not @can_advance() { return }
-  if @is_on_furthest_level() { @level_stars.push(:to_be_won) }
+  if not @can_go_to_next_level() { return }
+  if @is_on_furthest_level() { @level_stars.push(:to_win) }
   self = as_dealt(@seed, @first_level, @level_stars, @level + 1)
 }
 
-pub fn App.can_go_back(self) -> Bool { @level > @first_level }
+pub fn App.can_go_to_previous_level(self) -> Bool { @level > @first_level }
 
 // Goes back one level, but no lower than the run started.
-pub fn App.go_back(edit self) {
+pub fn App.go_to_previous_level(edit self) {
   claim self
     == if old @level == @first_level {
       old self
@@ -283,7 +282,7 @@ pub fn App.go_back(edit self) {
       as_dealt(@seed, @first_level, old @level_stars, old @level - 1)
     }
 
-  if @can_go_back() {
+  if @can_go_to_previous_level() {
     self = as_dealt(@seed, @first_level, @level_stars, @level - 1)
   }
 }

@@ -6,7 +6,7 @@ import ./app { App }
 import ./picture { letter }
 
 // The jobs that the screen lists, in its order.
-pub type Command = hint | advance | go_back | undo | restart | back_to_par | quit
+pub type Command = hint | next_level | previous_level | undo | restart | back_to_par | quit
 
 // What a key means, however the terminal sent it. An `idle` key has no job.
 type Input = command(Command) | village(Size) | yes | idle
@@ -15,8 +15,8 @@ type Input = command(Command) | village(Size) | yes | idle
 pub fn Command.is_available(self, app: App) -> Bool {
   match self {
     :hint => not app.game.is_solved()
-    :advance => app.can_advance()
-    :go_back => app.can_go_back()
+    :next_level => app.can_go_to_next_level()
+    :previous_level => app.can_go_to_previous_level()
     :undo | :restart | :back_to_par | :quit => true
   }
 }
@@ -28,7 +28,7 @@ pub fn handle(edit app: App) {
     ui.on_event(event => {
       if not is_typed(event) { return false }
       input = if is_enter(event, edit after_return) {
-        Input.command(:advance)
+        Input.command(:next_level)
       } else {
         meaning_of(event, app.game.sacks.size)
       }
@@ -67,7 +67,7 @@ fn meaning_of(event: Event, village_count: Size) -> Input {
 
   match key {
     '?' => :command(:hint)
-    '<' => :command(:go_back)
+    '<' => :command(:previous_level)
     'u' => :command(:undo)
     'r' => :command(:restart)
     'p' => :command(:back_to_par)
@@ -99,8 +99,8 @@ fn agree(edit app: App) {
 fn carry_out(edit app: App, command: Command) {
   match command {
     :hint => app.ask_for_hint()
-    :advance => app.advance()
-    :go_back => app.go_back()
+    :next_level => app.go_to_next_level()
+    :previous_level => app.go_to_previous_level()
     :undo => app.undo()
     :restart => app.restart()
     :back_to_par => app.request_back_to_par()

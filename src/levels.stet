@@ -64,7 +64,7 @@ pub fn deal(seed: u64, level: Level) -> Deal {
   claim result.puzzle.sacks.sum() == difficulty(level).spare
 
   // These limits are written out, so that they don't follow a change to the code's own. The
-  // villages' keys are a to l, clear of p, q, r and u.
+  // villages' keys are a to l, clear of p, q, r, u and y.
   claim every held in result.puzzle.sacks { -6 <= held <= 6 }
   claim result.puzzle.sacks.size <= 12
 

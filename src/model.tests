@@ -97,7 +97,7 @@ pub fn Table.present(self) -> Position { @positions[@positions.size - 1] }
 
 pub fn Table.is_solved(self) -> Bool { nobody_is_short(@present().sacks) }
 
-fn Table.is_star_open(self) -> Bool { not @has_star and not @had_help }
+fn Table.is_star_to_win(self) -> Bool { not @has_star and not @had_help }
 
 pub fn Table.star_in_words(self) -> Text {
   if @has_star { "Star won" } else if @had_help { "Star lost" } else { "Star to win" }
@@ -138,7 +138,7 @@ fn Table.leave(edit self) { @positions.truncate(1) }
 pub type Question = quit | spend_star
 
 // What's on show from the last ? or p.
-pub type Answer = hint | lost_by(Size) | not_lost
+pub type Answer = hint | par_lost_by(Size) | nothing_to_take_back
 
 // A whole run, from its first key to its last.
 pub data Run {
@@ -161,23 +161,23 @@ pub fn Run.press(edit self, key: Char, deal: fn(Int) -> Table) {
     '?' => @ask_for_hint()
     'u' | '\x08' | '\x7f' => @undo()
     'r' => @restart()
-    'p' => if @table.is_star_open() { @question = :spend_star } else { @back_to_par() }
+    'p' => if @table.is_star_to_win() { @question = :spend_star } else { @back_to_par() }
     'q' => @question = :quit
     'y' if asked == Question.spend_star => @back_to_par()
     'y' if asked == Question.quit => @has_ended = true
     '\x03' => @has_ended = true
-    '<' if @can_go_back() => @visit(@level - 1, deal)
+    '<' if @can_go_to_previous_level() => @visit(@level - 1, deal)
     '\n' if @last_key == '\r' => {}
-    '\r' | '\n' if @can_go_on() => @visit(@level + 1, deal)
+    '\r' | '\n' if @can_go_to_next_level() => @visit(@level + 1, deal)
     else => {}
   }
 
   @last_key = key
 }
 
-pub fn Run.can_go_on(self) -> Bool { @table.is_solved() or @put_away.has(@level + 1) }
+pub fn Run.can_go_to_next_level(self) -> Bool { @table.is_solved() or @put_away.has(@level + 1) }
 
-pub fn Run.can_go_back(self) -> Bool { @put_away.has(@level - 1) }
+pub fn Run.can_go_to_previous_level(self) -> Bool { @put_away.has(@level - 1) }
 
 pub fn Run.total_stars(self) -> Int {
   @put_away.count((_, other) => other.has_star) + Int(@table.has_star)
@@ -208,7 +208,11 @@ fn Run.restart(edit self) {
 
 fn Run.back_to_par(edit self) {
   @table.had_help = true
-  @answer = if @table.back_to_par() is some(culprit) { :lost_by(culprit) } else { :not_lost }
+  @answer = if @table.back_to_par() is some(culprit) {
+    :par_lost_by(culprit)
+  } else {
+    :nothing_to_take_back
+  }
 }
 
 fn Run.visit(edit self, level: Int, deal: fn(Int) -> Table) {

@@ -23,7 +23,7 @@ pub type Step =
   | enter
   | line_feed
   | enter_and_line_feed
-  | go_back
+  | previous_level
   | quit
   | yes
   | agreed_back_to_par
@@ -45,7 +45,7 @@ pub fn step_near_questions(kind: u8, byte: u8) -> Step {
 
 pub fn step_near_enter(kind: u8, byte: u8) -> Step {
   other = step_near_questions(kind, byte)
-  steps: List<Step> = [:enter, :line_feed, :enter_and_line_feed, :go_back, other]
+  steps: List<Step> = [:enter, :line_feed, :enter_and_line_feed, :previous_level, other]
   steps[kind % steps.size]
 }
 
@@ -66,7 +66,7 @@ pub fn Step.keys(self, app: App) -> Text {
     :enter => "\r"
     :line_feed => "\n"
     :enter_and_line_feed => "\r\n"
-    :go_back => "<"
+    :previous_level => "<"
     :quit => "q"
     :yes => "y"
     :agreed_back_to_par => "py"
@@ -143,7 +143,8 @@ fn Trial.expect_agreement(self, frame: Frame) {
   expect screen.contains("Nobody is short!") == (table.is_solved() and @run.question is none)
 
   keys = reader.listed_keys(screen)
-  expect keys.has("enter") == @run.can_go_on() and keys.has("<") == @run.can_go_back()
+  expect keys.has("enter") == @run.can_go_to_next_level()
+    and keys.has("<") == @run.can_go_to_previous_level()
   expect keys.has("?") == not table.is_solved()
 
   // A question covers a hint's words, but its village stays lit.
@@ -164,9 +165,10 @@ fn expected_message(run: Run, hint: Hint?) -> Text {
   table = run.table
   match run.answer {
     some(:hint) => expected_hint(table, hint else panic("there's no hint"))
-    some(:lost_by(culprit)) => "before {letter_of(culprit)} gave, which was the move that lost par."
-    some(:not_lost) if not table.is_solved() => "Par is in reach"
-    some(:not_lost) => if table.has_star {
+    some(:par_lost_by(culprit)) =>
+      "before {letter_of(culprit)} gave, which was the move that lost par."
+    some(:nothing_to_take_back) if not table.is_solved() => "Par is in reach"
+    some(:nothing_to_take_back) => if table.has_star {
       "Par is made with a star"
     } else {
       "Par is made with help"

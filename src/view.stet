@@ -26,7 +26,11 @@ pub fn show(edit app: App) {
       ask_for_room(app, needed_columns, needed_rows, columns)
     } else {
       heading(app, columns)
-      ui.label(wording.star_status(app.star()), style: Style { color: grain_color }, align: :right)
+      ui.label(
+        wording.star_status(app.current_star()),
+        style: Style { color: grain_color },
+        align: :right,
+      )
       show_map(app)
       ui.label("")
       message(app, columns)

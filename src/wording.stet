@@ -20,16 +20,16 @@ pub fn score(app: App) -> List<Text> {
     "Level {app.level}",
     "Moves {app.game.moves.size}",
     "Par {app.game.puzzle.par}",
-    "Stars {app.stars()}",
+    "Stars {app.total_stars()}",
   ]
 
   [parts.join("   "), parts.join("  "), parts.join(" ")]
 }
 
 pub table star_status(star: Star) -> Str {
-  :to_be_won => "Star to win"
-  :won       => "Star won"
-  :forfeited => "Star lost"
+  :to_win => "Star to win"
+  :won    => "Star won"
+  :lost   => "Star lost"
 }
 
 pub fn request_for_room(columns: Int, rows: Int) -> List<Text> {
@@ -60,7 +60,7 @@ pub fn question(asked: Question) -> List<Text> {
 pub fn answer(help: Help, app: App) -> List<Text> {
   match help {
     :hint(hint) => advice(hint, app.game)
-    :went_back(culprit) => [
+    :par_lost_by(culprit) => [
       "Back to just before {letter(culprit)} gave, which was the move that lost par.",
       "Back to before {letter(culprit)} gave and lost par.",
     ]
@@ -99,7 +99,7 @@ table Credit | brief: Str    | ending: Str {
 }
 
 fn credit(app: App) -> Credit {
-  if app.star() is :won { :star } else { :help }
+  if app.current_star() is :won { :star } else { :help }
 }
 
 pub fn verdict(app: App) -> List<Text> {
@@ -147,21 +147,21 @@ table Brevity | job: Size | is_spaced: Bool {
 
 // A command's key, and its job in full, briefly and most briefly.
 table key_and_jobs(command: Command) -> (Str, [Str; 3]) {
-  :hint        => ("?", ["hint", "hint", "hint"])
-  :advance     => ("enter", ["next", "next", "go"])
-  :go_back     => ("<", ["previous level", "back", "back"])
-  :undo        => ("u", ["undo", "undo", "undo"])
-  :restart     => ("r", ["restart", "restart", "reset"])
-  :back_to_par => ("p", ["back to par", "par", "par"])
-  :quit        => ("q", ["quit", "quit", "quit"])
+  :hint           => ("?", ["hint", "hint", "hint"])
+  :next_level     => ("enter", ["next", "next", "go"])
+  :previous_level => ("<", ["previous level", "back", "back"])
+  :undo           => ("u", ["undo", "undo", "undo"])
+  :restart        => ("r", ["restart", "restart", "reset"])
+  :back_to_par    => ("p", ["back to par", "par", "par"])
+  :quit           => ("q", ["quit", "quit", "quit"])
 }
 
 // Picks the fullest list that fits a row of this width, or else the shortest.
 pub fn key_list(app: App, columns: Size) -> KeyList {
   // Where no wording has room for them all, Enter goes if the map is unsolved, and then < does.
   available = Command.all.filter(command => command.is_available(app))
-  fewer = available.filter(command => command is not :advance or app.game.is_solved())
-  fewest = fewer.filter(command => command is not :go_back)
+  fewer = available.filter(command => command is not :next_level or app.game.is_solved())
+  fewest = fewer.filter(command => command is not :previous_level)
   fitted_list(available, columns)
     else fitted_list(fewer, columns)
     else fitted_list(fewest, columns)

@@ -71,7 +71,7 @@ test "the screen agrees with the model while going back and forth, with attempts
 ) {
   var trial = trial_on_level_3()
   for (goes_back, step, solves) in visits {
-    trial.take_steps([if goes_back { :go_back } else { :enter }, step])
+    trial.take_steps([if goes_back { :previous_level } else { :enter }, step])
     if solves { trial.take_steps(List.filled(4, Step.best_move)) }
   }
 }

@@ -21,7 +21,7 @@ test "q asks whether to quit, and only y or Y does" {
   expect not has_quit_after("ad\rcqqnyqde") and has_quit_after("ad\rcqqnyqdeq{each("y", "Y")}")
 }
 
-test "p asks while the star is still to be won, and acts at once when it's won" {
+test "p asks while the star is still to win, and acts at once when it's won" {
   expect message_row(screen_after("pp")) == star_question
   expect screen_after("ppad").contains("Stars 1")
   expect message_row(screen_after("ppadp")).contains("Par is made with a star")
@@ -113,11 +113,11 @@ test "a run ends just at Ctrl-C, or at a y that comes straight after q" (
 test "no keys cost a star but ?, or a y that comes straight after p" (choices: Choices) {
   var player = Player.new(), previous = ""
   for (kind, byte) in choices {
-    (level, star) = (player.app.level, player.app.star())
+    (level, star) = (player.app.level, player.app.current_star())
     typed = step_near_questions(kind, byte).keys(player.app)
     player.press(typed)
     key = typed.lower_ascii()
-    if player.app.level == level and star is not :forfeited and player.app.star() is :forfeited {
+    if player.app.level == level and star is not :lost and player.app.current_star() is :lost {
       expect key == "?" or (previous == "p" and key == "y")
     }
 

@@ -104,7 +104,7 @@ test "the screen says Star to win just when making par without help adds one to 
   trial.take_steps(steps)
 
   edit player = trial.player
-  (before, total) = (player.screen(), player.app.stars())
+  (before, total) = (player.screen(), player.app.total_stars())
   player.press("r")
   while player.app.game.hint() is some(hint) { player.press("{model.letter_of(hint.giver)}") }
 

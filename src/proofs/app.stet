@@ -8,8 +8,8 @@ pub type Action =
   | restart
   | ask_for_hint
   | back_to_par
-  | advance
-  | go_back
+  | next_level
+  | previous_level
   | ask_to_quit
   | agree
   | idle_key
@@ -18,25 +18,27 @@ fn perform(edit app: App, action: Action, now: Duration) {
   // A new level is reached only from the furthest, and only if its map is solved.
   claim app.first_level == old app.first_level
   claim app.level_stars.size
-    == (old app.level_stars).size
-      + Int(action is :advance and (old app).is_on_furthest_level() and (old app.game).is_solved())
+    == (old app.level_stars).size + Int(
+      action is :next_level and (old app).is_on_furthest_level() and (old app.game).is_solved()
+    )
 
-  // Only the star of the level on screen can change, and a new level's is still to be won.
+  // Only the star of the level on screen can change, and a new level's is still to win.
   claim every at, star in app.level_stars {
     if at >= (old app.level_stars).size {
-      star is :to_be_won
+      star is :to_win
     } else {
       app.first_level + at == old app.level or star == (old app.level_stars)[at]
     }
   }
 
   // A change of level settles no star.
-  claim if action is :advance | :go_back {
-    app.stars() == (old app).stars()
-      and app.level_stars[old app.level - app.first_level] == (old app).star()
+  claim if action is :next_level | :previous_level {
+    app.total_stars() == (old app).total_stars()
+      and app.level_stars[old app.level - app.first_level] == (old app).current_star()
   } else {
     app.level == old app.level
-      and app.stars() - Int(app.star() is :won) == (old app).stars() - Int((old app).star() is :won)
+      and app.total_stars() - Int(app.current_star() is :won)
+        == (old app).total_stars() - Int((old app).current_star() is :won)
   }
 
   // As at the keyboard, anything but agreeing drops a question first.
@@ -47,8 +49,8 @@ fn perform(edit app: App, action: Action, now: Duration) {
     :ask_for_hint => app.ask_for_hint()
     :back_to_par => app.request_back_to_par()
     :undo => app.undo()
-    :advance => app.advance()
-    :go_back => app.go_back()
+    :next_level => app.go_to_next_level()
+    :previous_level => app.go_to_previous_level()
     :ask_to_quit => app.ask_to_quit()
     :agree => app.agree_to_spend_star()
     :idle_key => {}
@@ -82,20 +84,20 @@ pub fn undo_retraces_every_step(seed: u64, level: Level, actions: [Action], now:
 
 // Watches a whole run, as a referee would. After every action, the total is the number of levels
 // that a move has solved in par with no help on that level before, on this visit or any other. A
-// return to par is help only if the very next action agrees to it. A level's star is to be won
+// return to par is help only if the very next action agrees to it. A level's star is to win
 // until it's had help or been earned.
 pub fn stars_are_earned(seed: u64, first: Level, actions: [Action], now: Duration) -> Bool {
   claim result
 
   var app = App.new(seed, first), helped = Set<Int>(), earned = Set<Int>(), was_p = false
   for action in actions {
-    invariant (app.question == Question.spend_star) == (was_p and app.star() is :to_be_won)
-    invariant app.first_level == first and app.stars() == earned.size
+    invariant (app.question == Question.spend_star) == (was_p and app.current_star() is :to_win)
+    invariant app.first_level == first and app.total_stars() == earned.size
     invariant every level in helped { level < first + app.level_stars.size }
     invariant every level in earned { level < first + app.level_stars.size }
     invariant every at, star in app.level_stars {
       (star is :won) == earned.has(first + at)
-        and (star is :to_be_won) == not (helped.has(first + at) or earned.has(first + at))
+        and (star is :to_win) == not (helped.has(first + at) or earned.has(first + at))
     }
 
     was_solved = app.game.is_solved()
@@ -111,8 +113,11 @@ pub fn stars_are_earned(seed: u64, first: Level, actions: [Action], now: Duratio
       earned.add(app.level)
     }
 
-    if app.stars() != earned.size or (app.star() is :won) != earned.has(app.level) { return false }
-    if (app.star() is :to_be_won) == (helped.has(app.level) or earned.has(app.level)) {
+    if app.total_stars() != earned.size or (app.current_star() is :won) != earned.has(app.level) {
+      return false
+    }
+
+    if (app.current_star() is :to_win) == (helped.has(app.level) or earned.has(app.level)) {
       return false
     }
   }
