@@ -151,34 +151,3 @@ pub fn Game.hint(self) -> Hint? {
   proof any_move_can_be_first(@puzzle.roads, @sacks, moves, first)
   Hint { giver: moves[first], moves_left: moves.size }
 }
-
-// From any position, following hints solves the puzzle, in just as many moves as the first one
-// said.
-pub fn hints_finish_the_puzzle(start: Game) -> Bool {
-  claim terminates
-  claim result
-
-  var game = copy start
-  var hint = game.hint() else return game.is_solved()
-  total = game.moves.size + hint.moves_left
-  loop {
-    invariant game.hint() == hint and game.moves.size + hint.moves_left == total
-    decreases hint.moves_left
-
-    spec before = game
-    game.give(hint.giver)
-    proof one_step_closer(before, game, hint)
-    hint = game.hint() else return game.is_solved() and game.moves.size == total
-  }
-}
-
-// Undo puts everything back exactly as it was.
-pub fn undo_reverses_giving(before: Game, giver: Village) -> Bool {
-  require giver < before.sacks.size
-  claim result
-
-  var game = copy before
-  game.give(giver)
-  game.undo()
-  game == before
-}

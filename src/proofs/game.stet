@@ -1,6 +1,36 @@
-// Why no mess makes a puzzle unsolvable, why each hint brings the end one move closer, and when par
-// is in reach.
+// Why hints always finish a puzzle, why undo reverses a move, and when par is in reach.
 part of game
+
+// From any position, following hints solves the puzzle, in just as many moves as the first one
+// said.
+pub fn hints_finish_the_puzzle(start: Game) -> Bool {
+  claim terminates
+  claim result
+
+  var game = copy start
+  var hint = game.hint() else return game.is_solved()
+  total = game.moves.size + hint.moves_left
+  loop {
+    invariant game.hint() == hint and game.moves.size + hint.moves_left == total
+    decreases hint.moves_left
+
+    spec before = game
+    game.give(hint.giver)
+    proof one_step_closer(before, game, hint)
+    hint = game.hint() else return game.is_solved() and game.moves.size == total
+  }
+}
+
+// Undo puts everything back exactly as it was.
+pub fn undo_reverses_giving(before: Game, giver: Village) -> Bool {
+  require giver < before.sacks.size
+  claim result
+
+  var game = copy before
+  game.give(giver)
+  game.undo()
+  game == before
+}
 
 proof fn all_giving_along(road: Road, count: Int, village: Int) {
   require count >= 0
