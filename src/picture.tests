@@ -1,11 +1,12 @@
 import ./levels
 import ./model
 import ./reader { Lit }
+import ./small_maps { roads_of }
 
 // Four villages, with a road in each direction.
 fn sample_layout() -> Layout {
   sites = [(0, 0), (1, 0), (2, 0), (1, 1)].map(((column, row)) => Site { column, row })
-  roads = [(0, 1), (0, 3), (1, 3), (2, 3)].map(((from, to)) => Road { from, to })
+  roads = roads_of([(0, 1), (0, 3), (1, 3), (2, 3)])
   Layout { columns: 3, rows: 2, sites, roads }
 }
 

@@ -1,11 +1,7 @@
 import ./model
+import ./small_maps { SmallMap, roads_of }
 
-type SmallVillage = Int where 0 <= it < 5
 type SmallStock = Int where -3 <= it <= 4
-
-fn roads_of(pairs: [(Village, Village)]) -> List<Road> {
-  pairs.map(((from, to)) => Road { from, to })
-}
 
 fn ends_solved(roads: [Road], take sacks: List<Int>, moves: [Village]) -> Bool {
   for giver in moves { sacks = model.after_giving(roads, sacks, giver) }
@@ -36,13 +32,8 @@ test "a position thousands of moves from a solution is solved" {
   expect shortest_solution(chain, [2000, 0, -2000], 9000)?.size == 6000
 }
 
-// The roads may repeat, loop back to one village, or leave villages cut off.
-test "it agrees with trying every sequence of moves" (
-  pairs: List<(SmallVillage, SmallVillage)>,
-  stocks: [SmallStock; 5],
-) {
-  roads = pairs.first_items(8).map(((from, to)) => Road { from, to })
-  sacks = List.filled_by(5, village => Int(stocks[village]))
+test "it agrees with trying every sequence of moves" (map: SmallMap<SmallStock>) {
+  (roads, sacks) = (map.roads(), map.stocks.map(held => Int(held)))
   found = shortest_solution(roads, sacks, 5)
   expect found?.size == model.fewest_moves(roads, sacks, 5)
   if found is some(moves) { expect ends_solved(roads, sacks, moves) }

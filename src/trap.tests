@@ -1,9 +1,7 @@
 import ./model
+import ./small_maps { SmallMap, roads_of }
 
-type SmallVillage = Int where 0 <= it < 5
 type SmallStock = Int where -2 <= it <= 3
-
-fn roads_of(pairs: [(Size, Size)]) -> List<Road> { pairs.map(((from, to)) => Road { from, to }) }
 
 test "there's no trap where the richest are C, then D, then E, and that makes par" {
   roads = roads_of([(0, 2), (0, 3), (1, 4), (2, 3), (3, 4)])
@@ -22,11 +20,9 @@ test "there's no trap if any one way of breaking a tie makes par" {
 }
 
 test "it agrees with listing every position that a greedy player can reach" (
-  pairs: List<(SmallVillage, SmallVillage)>,
-  stocks: [SmallStock; 5],
+  map: SmallMap<SmallStock>,
 ) {
-  roads = pairs.first_items(8).map(((from, to)) => Road { from, to })
-  sacks = List.filled_by(5, village => Int(stocks[village]))
+  (roads, sacks) = (map.roads(), map.stocks.map(held => Int(held)))
   max_moves = each(0..=4)
   expect can_greed_solve(roads, sacks, max_moves) == model.richest_can_win(roads, sacks, max_moves)
 }
