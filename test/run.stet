@@ -1,6 +1,4 @@
-// Plays the built program, PROGRAM, on a terminal of its own: ten maps by their hints, back through
-// them all, and then a hint and a return to par on the largest map after a huge mess. A second run
-// goes back a level with no seed.
+// Plays the built program, PROGRAM, on a terminal of its own. `main` lists the scenarios.
 import exec
 import net
 import tasks
@@ -78,16 +76,24 @@ fn with_program<E>(level: Int, seed: Int?, play: fn(edit Player) fails E) {
   if not exec.wait_for_end(child) is :exited(0) { panic("it didn't end cleanly") }
 }
 
-fn play_from_the_start(edit player: Player) {
+// Goes from level 1 to level 11, and returns each level's map as it was dealt.
+fn solve_ten_maps(edit player: Player) -> List<Text> {
   var maps: List<Text> = [player.go_to("", 1)]
   for level in 1..=10 {
     player.solve_by_hints(level)
     maps.push(player.go_to("\r", level + 1))
   }
 
+  maps
+}
+
+fn go_back_and_forth_through_every_map(edit player: Player, maps: [Text]) {
   for level in reverse 1..11 { player.return_to("<", level, maps[level - 1]) }
   for level in 2..=11 { player.return_to("\r\n", level, maps[level - 1]) }
+}
 
+// This starts on level 11, which has the largest map.
+fn recover_from_a_huge_mess(edit player: Player, maps: [Text]) {
   // The keys go in batches, since the terminal's buffer is small.
   for sent in 100..=mess_size by 100 { _ = player.press("a".repeat(100), "Moves {sent} ") }
   _ = player.press("p", "costs this level's star")
@@ -102,7 +108,7 @@ fn play_from_the_start(edit player: Player) {
   player.return_to("\r", 11, maps[10])
 }
 
-fn go_back_from_level_11(edit player: Player) {
+fn go_back_with_no_seed(edit player: Player) {
   tenth = player.go_to("", 10)
   player.solve_by_hints(10)
   eleventh = player.go_to("\r", 11)
@@ -119,6 +125,11 @@ fn ask_for_usage() {
 
 fn main() {
   ask_for_usage()
-  with_program(level: 1, seed: 1, play: (edit player) => play_from_the_start(edit player))
-  with_program(level: 10, seed: none, play: (edit player) => go_back_from_level_11(edit player))
+  with_program(level: 1, seed: 1, play: (edit player) => {
+    maps = solve_ten_maps(edit player)
+    go_back_and_forth_through_every_map(edit player, maps)
+    recover_from_a_huge_mess(edit player, maps)
+  })
+
+  with_program(level: 10, seed: none, play: (edit player) => go_back_with_no_seed(edit player))
 }
