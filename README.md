@@ -67,7 +67,7 @@ You can move freely between the level that you started at and the furthest that 
 The game asks before q ends your run, and before p costs you a star. It never asks before a hint. Only y or Y agrees. Any other key drops the question and then does its usual job, so a second q or p only asks again.
 
 ### Limits
-- Some terminals send Enter as a carriage return and a line feed, so a line feed does nothing when it's the very next key after a carriage return, however late it comes. If your keyboard has an Enter of each kind, as a keypad does under tmux, you have to press the line feed one twice after the other.
+- Some terminals send Enter as a carriage return and a line feed, so a line feed does nothing when it's the very next key after a carriage return, however late it comes. If your keyboard has an Enter of each kind, as a keypad does under tmux, and you press the line feed one straight after the other, you have to press it again.
 - On a slow link, an arrow key whose bytes arrive apart can be read as a village's letter. Undo takes that move back.
 
 ## What's proved
@@ -94,7 +94,7 @@ The proofs don't cover the screen or the keyboard, which are only tested. Nor do
 - **The drawing.** Tests trace the roads back from the screen's text, for random maps and terminal sizes, with and without a hint or a traveling sack. Others read the colors, and the dots and rings in a large box.
 - **The keys and the words.** Random runs of keys on random maps are played beside a plain model. After every key, the two have to agree on the roads, the sacks, the score, the star, the message or question, the lit village, and whether ?, `<` and Enter are listed. Every ASCII byte is also sent, and has to do its key's job or nothing.
 - **Quitting, agreeing and Enter.** Tests with random keys check that only Ctrl-C, or y straight after q, ends a run by the keyboard, that only y agrees to a question, and that each Enter counts once, however it's sent.
-- **The terminal's size.** Tests check that every level fits 80 by 24, and that a smaller terminal is told just the size that it needs. Wherever the map fits, no words are cut off, though under 50 columns the list of keys may leave out `<`, and Enter on an unsolved map. A question is whole down to 8 columns.
+- **The terminal's size.** Tests check that every level fits 80 by 24, and that a terminal that's too small is told just the size that it needs. Wherever the map fits, the score, the star's words, the message and the list of keys aren't cut off, though under 50 columns the list may leave out `<`, and Enter on an unsolved map. A question is whole down to 8 columns.
 - **The options.** Tests check that `--seed` and `--level` choose the map, that bad values are refused, and that two runs without a seed get different maps.
 - **The dealer.** It tries random maps until one has the right par and, from level 3 on, a trap. Tests check that it finds one, which is connected and has its level's loops, and that three seeds deal known maps on levels 1 and 2. They also compare par with a brute-force search on levels 1 to 7, and traps with a plain greedy player on levels 3 to 11 and 1,000,000.
 - **The built program.** test/run.stet plays it through ten maps, back and forward through them all, and out of a mess of 10,000 moves. How quickly a map or an answer comes is only timed by hand.
