@@ -43,8 +43,8 @@ pub fn step_near_questions(kind: u8, byte: u8) -> Step {
   steps[kind % steps.size]
 }
 
-pub fn step_near_enter(kind: u8, byte: u8) -> Step {
-  other = step_near_questions(kind, byte)
+pub fn step_near_enter(kind: u8, other_kind: u8, byte: u8) -> Step {
+  other = step_near_questions(other_kind, byte)
   steps: List<Step> = [:enter, :line_feed, :enter_and_line_feed, :previous_level, other]
   steps[kind % steps.size]
 }

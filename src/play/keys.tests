@@ -1,7 +1,7 @@
 // The ways that a terminal can send a key, and above all Enter.
 import ../examples { from_1_to_3, odd_keys, par_on_level_3, with_one_star, with_way_back }
 import ../player { Player, screen_after, standard_size }
-import ../trial { step_near_enter }
+import ../trial { Step, step_near_enter }
 
 // The key that a byte stands for, as the other tests send it, or nothing if it has no job.
 fn usual_form(byte: u8) -> Text {
@@ -19,6 +19,20 @@ fn run_with_levels_ahead() -> Player {
   var player = Player.new()
   expect player.screen_after("{from_1_to_3}{par_on_level_3}\r<<<").contains("Level 1 ")
   player
+}
+
+// The plain run is on a terminal that only ever sends Enter as a carriage return.
+fn expect_each_enter_to_count_once(steps: [Step]) {
+  var player = run_with_levels_ahead(), plain = run_with_levels_ahead(), previous = ' '
+  for step in steps {
+    keys = step.keys(player.app)
+    for key in keys.chars {
+      plain_keys = if key != '\n' { "{key}" } else if previous != '\r' { "\r" } else { "" }
+      expect player.screen_after("{key}") == plain.screen_after(plain_keys)
+      player.session.advance(1h)
+      previous = key
+    }
+  }
 }
 
 test "every byte that a key can send does that key's job, and no other" {
@@ -60,16 +74,24 @@ test "a line feed does nothing after a carriage return, even if the terminal's s
   expect player.screen_after("\n").contains("Level 2 ")
 }
 
-// The plain run is on a terminal that only ever sends Enter as a carriage return.
-test "each Enter counts once, however it's sent and however slowly" (choices: [(u8, u8); 12]) {
-  var player = run_with_levels_ahead(), plain = run_with_levels_ahead(), previous = ' '
-  for (kind, byte) in choices {
-    keys = step_near_enter(kind, byte).keys(player.app)
-    for key in keys.chars {
-      plain_keys = if key != '\n' { "{key}" } else if previous != '\r' { "\r" } else { "" }
-      expect player.screen_after("{key}") == plain.screen_after(plain_keys)
-      player.session.advance(1h)
-      previous = key
-    }
-  }
+test "each Enter counts once, however it's sent and however slowly" (choices: [(u8, u8, u8); 12]) {
+  expect_each_enter_to_count_once(
+    choices.map(((kind, other_kind, byte)) => step_near_enter(kind, other_kind, byte))
+  )
+}
+
+// Random steps seldom put any one key between two Enters.
+test "each Enter counts once, whatever comes between it and the one before" {
+  enters: List<Step> = [:enter, :line_feed, :enter_and_line_feed]
+  others: List<Step> = [
+    :previous_level,
+    :quit,
+    :back_to_par,
+    :yes,
+    :give(0),
+    :hint,
+    :undo,
+    :restart,
+  ]
+  expect_each_enter_to_count_once([each(enters), each(enters + others), each(enters)])
 }
